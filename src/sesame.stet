@@ -94,3 +94,32 @@ pub fn replay(rules: Rules, effects: [Effect]) -> Levels {
 
   levels
 }
+
+pub spec fn is_history(rules: Rules, effects: [Effect], moments: [Levels]) -> Bool {
+  moments.size == effects.size + 1 and every count in 0..moments.size {
+    every thing: Thing {
+      moments[count].on(thing) == specks(rules, effects, count, thing)
+    }
+  }
+}
+
+// Returns the levels before each effect, and then after the last.
+pub fn history(rules: Rules, effects: [Effect]) -> List<Levels> {
+  claim is_history(rules, effects, result)
+
+  var levels = Levels {}, moments = List<Levels>()
+  for done, effect in effects {
+    invariant every thing: Thing { levels.on(thing) == specks(rules, effects, done, thing) }
+    invariant moments.size == done and every count in 0..done {
+      every thing: Thing {
+        moments[count].on(thing) == specks(rules, effects, count, thing)
+      }
+    }
+
+    moments.push(levels)
+    levels.apply(rules, effect)
+  }
+
+  moments.push(levels)
+  moments
+}

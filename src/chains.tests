@@ -1,0 +1,62 @@
+import ./rules { Percent }
+import ./samples { effects_from, even_rules }
+
+const door = Thing.handle(:storeroom)
+
+fn carriers(effects: [Effect], soap: Percent = 100) -> List<List<Thing>> {
+  trace_back(even_rules(50, soap), effects, :plate(1)).map(chain => chain.map(leg => leg.carrier))
+}
+
+test "a door handle carries sesame across a hand wash" {
+  effects: List<Effect> = [
+    :source(:pan(1)),
+    :touch(:hands, :pan(1)),
+    :touch(:hands, door),
+    :clean(:hands, :soap),
+    :touch(:hands, door),
+    :touch(:hands, :plate(1)),
+  ]
+  expect trace_back(even_rules(50), effects, :plate(1)) == [
+    [
+      Leg { carrier: :plate(1), giver: :hands, amount: 62, since: 5, until: 6 },
+      Leg { carrier: :hands, giver: door, amount: 125, since: 4, until: 5 },
+      Leg { carrier: door, giver: :hands, amount: 250, since: 2, until: 4 },
+      Leg { carrier: :hands, giver: :pan(1), amount: 500, since: 1, until: 2 },
+      Leg { carrier: :pan(1), giver: none, amount: 1000, since: 0, until: 1 },
+    ],
+  ]
+}
+
+test "a contact that came before the sesame isn't blamed" {
+  expect carriers([:touch(:hands, :plate(1)), :source(:pan(1)), :touch(:hands, :pan(1))]).is_empty()
+}
+
+test "a chain crosses a poor wash, but never a complete one" {
+  effects: List<Effect> = [
+    :source(:pan(1)),
+    :source(:pan(1)),
+    :touch(:hands, :pan(1)),
+    :clean(:hands, :soap),
+    :source(:pan(2)),
+    :touch(:hands, :pan(2)),
+    :touch(:hands, :plate(1)),
+  ]
+  expect carriers(effects, soap: 10) == [[:plate(1), :hands, :pan(1)]]
+  expect carriers(effects, soap: 100) == [[:plate(1), :hands, :pan(2)]]
+}
+
+test "each way onto the plate has its own chain" {
+  effects: List<Effect> = [:source(:plate(1)), :source(:pan(1)), :touch(:pan(1), :plate(1))]
+  expect carriers(effects) == [[:plate(1), :pan(1)], [:plate(1)]]
+}
+
+test "the chains brought enough to explain all that's on the plate" (
+  picks: List<(u8, u8, u8)>,
+  transfer: Percent,
+  soap: Percent,
+) {
+  rules = even_rules(transfer, soap)
+  effects = effects_from(picks)
+  brought = trace_back(rules, effects, :plate(1)).sum(chain => chain[0].amount)
+  expect brought >= sesame.replay(rules, effects).on(:plate(1))
+}
