@@ -1,0 +1,224 @@
+// What the helper can do, how long it takes, and what it makes her touch.
+import ./events { Event, Remedy }
+import ./floor { Direction, Spot, Station }
+import ./kitchen { Dish, Kitchen }
+import ./things { Handle, Thing, Tray }
+
+pub const hand_capacity = 2
+pub const tray_capacity = 10
+const washer_seconds = 30
+
+// What a key asks for. Its meaning depends on where she stands and what she holds.
+pub type Command = go(Direction) | work | wipe | scrub | wait
+
+pub type Chore =
+  | step(Spot)
+  | open_door(Spot, Handle)
+  | pick_up(Station)
+  | put_down(Station)
+  | take_tray(Tray)
+  | return_tray(Tray)
+  | start_washer
+  | open_washer
+  | use_gel
+  | wipe(Thing)
+  | remedy(Remedy)
+  | wait
+
+pub fn Chore.seconds(self) -> Size {
+  match self {
+    :step(_) | :take_tray(_) | :return_tray(_) => 1
+    :open_door(_, _) | :start_washer | :open_washer | :use_gel => 2
+    :pick_up(_) | :put_down(_) | :wipe(_) | :remedy(:change_cloth) => 3
+    :wait => 5
+    :remedy(:wash_hands | :wash_tray(_) | :scrub(_)) => 20
+  }
+}
+
+pub table Refusal | message: Str {
+  blocked         | ""
+  nothing_here    | "Stand next to something first."
+  just_walk       | "Walk into the door to open it."
+  no_surface      | "Stand next to PREP, PASS, WASHER or a door to clean it."
+  hands_full      | "Your hands are full."
+  nothing_to_take | "There's nothing here to pick up."
+  would_mix       | "Don't carry clean and dirty dishes together."
+  wants_dirty     | "Dirty pans and plates go here."
+  wants_pans      | "Clean pans go here."
+  wants_plates    | "Clean plates go here."
+  nothing_to_wash | "Put dishes on the DIRTY side first."
+  still_running   | "The washer is still running."
+}
+
+// Whether what she's holding leaves her able to do this, once she's in the right place.
+pub fn allows(kitchen: Kitchen, remedy: Remedy) -> Bool {
+  match remedy {
+    :wash_tray(tray) => kitchen.tray == some(tray) and not kitchen.has_dish_in(:carried)
+    :wash_hands | :change_cloth | :scrub(_) => kitchen.has_free_hands()
+  }
+}
+
+// Fails with a Refusal if the command can't be done here and now.
+pub fn choose(kitchen: Kitchen, command: Command) -> Chore {
+  match command {
+    :go(direction) => {
+      next = kitchen.spot.toward(direction)
+      match next.tile() {
+        :open => :step(next)
+        :door(handle) => :open_door(next, handle)
+        :wall | :station(_) => fail Refusal.blocked
+      }
+    }
+    :work => match kitchen.spot.within_reach() {
+      some(:station(station)) => choose_at(kitchen, station)
+      some(:door(_)) => fail Refusal.just_walk
+      else => fail Refusal.nothing_here
+    }
+    :wipe => {
+      surface = surface_beside(kitchen.spot)
+      if not kitchen.has_free_hands() { fail Refusal.hands_full }
+      :wipe(surface)
+    }
+    :scrub => choose_remedy(kitchen, :scrub(surface_beside(kitchen.spot)))
+    :wait => :wait
+  }
+}
+
+fn surface_beside(spot: Spot) -> Thing {
+  spot.within_reach()?.surface() else fail Refusal.no_surface
+}
+
+fn choose_at(kitchen: Kitchen, station: Station) -> Chore {
+  match station {
+    :stove | :hatch | :clean_side => choose_pick_up(kitchen, station)
+    :dirty_side => choose_put_down(kitchen, station, :wants_dirty)
+    :rack => choose_put_down(kitchen, station, :wants_pans)
+    :pass => choose_put_down(kitchen, station, :wants_plates)
+    :prep => choose(kitchen, :wipe)
+    :red_stand => choose_tray(kitchen, :red)
+    :blue_stand => choose_tray(kitchen, :blue)
+    :linen => choose_remedy(kitchen, :change_cloth)
+    :sink => choose_remedy(
+      kitchen,
+      if kitchen.tray is some(tray) { :wash_tray(tray) } else { :wash_hands },
+    )
+    :gel => if kitchen.has_dish_in(:carried) { fail Refusal.hands_full } else { :use_gel }
+    :washer => match kitchen.washer {
+      :empty if kitchen.has_dish_in(:at(:dirty_side)) => :start_washer
+      :empty => fail Refusal.nothing_to_wash
+      :running(_) => fail Refusal.still_running
+      :finished => :open_washer
+    }
+  }
+}
+
+fn choose_remedy(kitchen: Kitchen, remedy: Remedy) -> Chore {
+  if not allows(kitchen, remedy) { fail Refusal.hands_full }
+  :remedy(remedy)
+}
+
+fn choose_tray(kitchen: Kitchen, tray: Tray) -> Chore {
+  if kitchen.has_free_hands() { return :take_tray(tray) }
+  if kitchen.tray != some(tray) or kitchen.has_dish_in(:carried) { fail Refusal.hands_full }
+  :return_tray(tray)
+}
+
+fn has_room(kitchen: Kitchen) -> Bool {
+  kitchen.dishes_in(:carried).size
+    < if kitchen.tray is none { hand_capacity } else { tray_capacity }
+}
+
+fn choose_pick_up(kitchen: Kitchen, station: Station) -> Chore {
+  next =
+    kitchen.dishes.first_where(dish => dish.place == :at(station)) else fail Refusal.nothing_to_take
+  if kitchen.dishes_in(:carried).any(dish => dish.is_dirty != next.is_dirty) {
+    fail Refusal.would_mix
+  }
+
+  if not has_room(kitchen) { fail Refusal.hands_full }
+  :pick_up(station)
+}
+
+pub fn destination(dish: Dish) -> Station {
+  if dish.is_dirty { :dirty_side } else if dish.thing is :pan(_) { :rack } else { :pass }
+}
+
+fn choose_put_down(kitchen: Kitchen, station: Station, otherwise: Refusal) -> Chore {
+  if not kitchen.dishes_in(:carried).any(dish => destination(dish) == station) { fail otherwise }
+  :put_down(station)
+}
+
+// Does a chore that `choose` returned. The caller lets its time pass.
+pub fn perform(edit kitchen: Kitchen, chore: Chore) -> List<Event> {
+  match chore {
+    :step(spot) => {
+      kitchen.spot = spot
+      []
+    }
+    :open_door(spot, handle) => {
+      kitchen.spot = spot
+      [:pulled(:handle(handle))]
+    }
+    :pick_up(station) => pick_up(edit kitchen, station)
+    :put_down(station) => put_down(edit kitchen, station)
+    :take_tray(tray) => {
+      kitchen.tray = tray
+      [:picked_up(:tray(tray))]
+    }
+    :return_tray(tray) => {
+      kitchen.tray = none
+      [:put_down(:tray(tray))]
+    }
+    :start_washer => {
+      slide(edit kitchen, :dirty_side, :washer)
+      kitchen.washer = :running(kitchen.clock + washer_seconds)
+      [:pulled(:handle(:washer))]
+    }
+    :open_washer => {
+      slide(edit kitchen, :washer, :clean_side)
+      kitchen.washer = :empty
+      [:pulled(:handle(:washer))]
+    }
+    :use_gel => [:used_gel]
+    :wipe(surface) => {
+      if surface is :counter(counter) { kitchen.mess(counter) = 0 }
+      [:gripped_cloth, :wiped(surface), :gripped_cloth]
+    }
+    :remedy(remedy) => {
+      if remedy is :scrub(:counter(counter)) { kitchen.mess(counter) = 0 }
+      remedy.events()
+    }
+    :wait => []
+  }
+}
+
+// The washer moves its dishes along without anyone touching them.
+fn slide(edit kitchen: Kitchen, from: Station, to: Station) {
+  for edit dish in kitchen.dishes {
+    if dish.place == :at(from) { dish.place = :at(to) }
+  }
+}
+
+fn pick_up(edit kitchen: Kitchen, station: Station) -> List<Event> {
+  var happened = List<Event>()
+  while has_room(kitchen) {
+    edit next = kitchen.dishes.first_where(dish => dish.place == :at(station)) else break
+    next.place = :carried
+    happened.push(:picked_up(next.thing))
+    if kitchen.tray is some(tray) { happened.push(:rested(next.thing, :tray(tray))) }
+  }
+
+  happened
+}
+
+fn put_down(edit kitchen: Kitchen, station: Station) -> List<Event> {
+  var happened = List<Event>()
+  for edit dish in kitchen.dishes {
+    if dish.place != :carried or destination(dish) != station { continue }
+    dish.place = :at(station)
+    happened.push(:put_down(dish.thing))
+    if station.surface is some(surface) { happened.push(:rested(dish.thing, surface)) }
+  }
+
+  happened
+}
