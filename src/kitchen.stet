@@ -9,12 +9,17 @@ pub data Dish { thing: Thing, place: Place, is_dirty: Bool }
 // A running washer stops at the time that it holds.
 pub type Washer = empty | running(Size) | finished
 
+// `pan` and `plate` are positions in the list of dishes.
+pub data Cooking { pan: Size, plate: Size, ready_at: Size }
+
 pub data Kitchen {
   clock: Size = 0,  // Seconds since the shift began.
   spot: Spot = floor.entrance,
   tray: Tray? = none,
   dishes: List<Dish> = opening_dishes,
   washer: Washer = :empty,
+  cooking: Cooking? = none,
+  served: Size = 0,  // Orders go out in sequence, so this is also the number of the next one.
   // How many dishes each counter has seen since it was wiped.
   prep_mess: Size = 1,
   pass_mess: Size = 1,
@@ -36,6 +41,9 @@ const opening_dishes: List<Dish> = [
   Dish { thing: :plate(6), place: :at(:pass), is_dirty: false },
   Dish { thing: :plate(7), place: :at(:pass), is_dirty: false },
 ]
+
+// These held sesame dishes before the shift began.
+pub const left_overs: List<Thing> = [:pan(2), :plate(3)]
 
 // At this much mess, the cook stops until the counter is wiped.
 pub const max_mess = 4
