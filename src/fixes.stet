@@ -1,0 +1,151 @@
+// Looks for washes and cloth changes that would have kept a plate clean. The search only proposes
+// them, and a replay decides.
+import ./chains { Chain, Leg }
+import ./events { Remedy }
+import ./rules { Rules }
+import ./sesame { Effect, specks }
+import ./things { Thing }
+
+// A remedy that's slipped into the shift, just before the effect at index `before`.
+pub data Fix { remedy: Remedy, before: Size, time: Size }
+
+// Fixes that work together, in time order.
+pub type Suggestion = List<Fix>
+
+// These bound the search, since each try is a whole replay.
+const max_rounds = 10
+const tries_at_each_end = 8
+
+spec fn done_by(remedy: Remedy) -> [Effect] {
+  match remedy {
+    :wash_hands => [:clean(:hands, :soap)]
+    :change_cloth => [:fresh_cloth]
+    :wash_tray(tray) => [:clean(:tray(tray), :soap), :clean(:hands, :soap)]
+    :scrub(surface) => [:clean(surface, :soap)]
+  }
+}
+
+spec fn added_before(index: Int, fixes: [Fix], count: Int) -> [Effect] {
+  if count <= 0 or count > fixes.size { return [] }
+  fix = fixes[count - 1]
+  earlier = added_before(index, fixes, count - 1)
+  if fix.before == index { earlier + done_by(fix.remedy) } else { earlier }
+}
+
+// The first `count` effects, all kept and in order, with each fix in its place.
+pub spec fn amended(effects: [Effect], fixes: [Fix], count: Int) -> [Effect] {
+  if count <= 0 or count > effects.size { return [] }
+  amended(effects, fixes, count - 1)
+    + added_before(count - 1, fixes, fixes.size)
+    + [effects[count - 1]]
+}
+
+pub spec fn keeps_clean(rules: Rules, effects: [Effect], fixes: [Fix], plate: Thing) -> Bool {
+  replayed = amended(effects, fixes, effects.size)
+  specks(rules, replayed, replayed.size, plate) == 0
+}
+
+fn Fix.effects(self) -> List<Effect> {
+  claim result == done_by(@remedy)
+
+  @remedy.events().map(event => event.effect())
+}
+
+pub fn amend(effects: [Effect], fixes: [Fix]) -> List<Effect> {
+  claim result == amended(effects, fixes, effects.size)
+
+  var all = List<Effect>()
+  for index, effect in effects {
+    invariant all == amended(effects, fixes, index)
+
+    for done, fix in fixes {
+      invariant all == amended(effects, fixes, index) + added_before(index, fixes, done)
+
+      if fix.before == index { all += fix.effects() }
+    }
+
+    all.push(effect)
+  }
+
+  all
+}
+
+// `effects` ends as the plate goes out. `chances` lists all that the helper could have done, in
+// time order.
+pub data Search { rules: read Rules, effects: [Effect], plate: Thing, chances: [Fix] }
+
+// Returns single fixes at different points of the chain, or failing that, one set of several.
+pub fn Search.suggestions(self) -> List<Suggestion> {
+  claim every fixes in result { keeps_clean(@rules, @effects, fixes, @plate) }
+
+  var proposed = @single_fixes()
+  if proposed.is_empty() { proposed.push(@combined_fixes()) }
+  proposed.filter(fixes => not fixes.is_empty() and @specks_left(fixes) == 0)
+}
+
+fn Search.specks_left(self, fixes: [Fix]) -> Size {
+  claim (result == 0) == keeps_clean(@rules, @effects, fixes, @plate)
+
+  sesame.replay(@rules, amend(@effects, fixes)).on(@plate)
+}
+
+fn Search.single_fixes(self) -> List<Suggestion> {
+  var found = List<Suggestion>()
+  for leg in @heaviest_chain([]) {
+    if @candidates(leg, []).last_where(fix => @specks_left([fix]) == 0) is some(latest) {
+      found.push_unique([latest])
+    }
+  }
+
+  found
+}
+
+// Breaks the heaviest chain that's left, again and again, and then drops the fixes that others have
+// made needless.
+fn Search.combined_fixes(self) -> Suggestion {
+  var chosen = List<Fix>()
+  for _ in 0..max_rounds {
+    options = @heaviest_chain(chosen).flat_map(leg => @candidates(leg, chosen))
+    best = options.min_by(fix => @specks_left(with_fix(chosen, fix))) else break
+    chosen = with_fix(chosen, best)
+  }
+
+  for fix in copy chosen {
+    others = chosen.filter(other => other != fix)
+    if @specks_left(others) == 0 { chosen = others }
+  }
+
+  chosen
+}
+
+fn with_fix(fixes: [Fix], fix: Fix) -> Suggestion { (fixes + [fix]).sorted_by(one => one.before) }
+
+// This is empty if the fixes keep the plate clean. Its indexes are those of the amended shift.
+fn Search.heaviest_chain(self, fixes: [Fix]) -> Chain {
+  found = chains.trace_back(@rules, amend(@effects, fixes), @plate)
+  found.max_by(chain => chain[0].amount) else []
+}
+
+// The chances to clean this leg's carrier while it held the sesame, latest first.
+fn Search.candidates(self, leg: Leg, chosen: [Fix]) -> List<Fix> {
+  var found = @chances.filter(fix => {
+    index = fix.before
+      + chosen.sum(other => if other.before <= fix.before { other.effects().size } else { 0 })
+    leg.since < index <= leg.until and cleans(fix.remedy, leg.carrier) and not chosen.has(fix)
+  })
+
+  if found.size > 2 * tries_at_each_end {
+    found.remove_range(tries_at_each_end, found.size - tries_at_each_end)
+  }
+
+  found.reversed()
+}
+
+fn cleans(remedy: Remedy, thing: Thing) -> Bool {
+  match remedy {
+    :wash_hands => thing == :hands
+    :change_cloth => thing == :cloth
+    :wash_tray(tray) => thing == :tray(tray) or thing == :hands
+    :scrub(surface) => thing == surface
+  }
+}

@@ -1,0 +1,45 @@
+import ./rules { Percent }
+import ./samples { even_rules }
+
+const everyday: List<Remedy> = [:wash_hands, :change_cloth]
+
+// Each of the remedies is possible before every effect.
+fn suggested(
+  effects: [Effect],
+  remedies: [Remedy],
+  soap: Percent = 100,
+) -> List<List<(Remedy, Size)>> {
+  var chances = List<Fix>()
+  for before in 0..effects.size {
+    for remedy in remedies { chances.push(Fix { remedy, before, time: before }) }
+  }
+
+  rules = even_rules(50, soap)
+  search = Search { rules, effects, plate: :plate(1), chances }
+  search.suggestions().map(fixes => fixes.map(fix => (fix.remedy, fix.before)))
+}
+
+const by_hand: List<Effect> = [:source(:pan(1)), :touch(:hands, :pan(1)), :touch(:hands, :plate(1))]
+const dirty_cloth: List<Effect> = [:source(:counter(:prep)), :touch(:cloth, :counter(:prep))]
+
+test "a wash between the pan and the plate is suggested" {
+  expect suggested(by_hand, everyday) == [[(:wash_hands, 2)]]
+}
+
+test "each point that would break the chain is a suggestion of its own" {
+  effects = dirty_cloth + [:touch(:hands, :cloth), :touch(:hands, :plate(1))]
+  expect suggested(effects, everyday) == [[(:wash_hands, 3)], [(:change_cloth, 2)]]
+}
+
+test "a plate that was reached in two ways needs both fixes" {
+  effects =
+    by_hand + dirty_cloth + [:touch(:cloth, :counter(:pass)), :touch(:plate(1), :counter(:pass))]
+  expect suggested(effects, everyday) == [[(:wash_hands, 2), (:change_cloth, 5)]]
+  expect suggested(effects, [:wash_hands]).is_empty()
+}
+
+test "a wash that the rules make too weak isn't suggested" {
+  expect suggested(by_hand, everyday, soap: each(0, 99)).is_empty()
+}
+
+test "a clean plate needs no fix" { expect suggested(dirty_cloth, everyday).is_empty() }
