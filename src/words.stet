@@ -1,0 +1,64 @@
+// How the kitchen's things and doings are put into words.
+import ./chores { Chore }
+import ./events { Remedy }
+import ./things { Thing }
+
+const opening_hour = 11
+
+// The time of day, that many seconds into the shift.
+pub fn clock(time: Size) -> Text {
+  "{opening_hour + time / 3600}:{(time / 60 % 60).zero_pad(2)}:{(time % 60).zero_pad(2)}"
+}
+
+pub fn span(seconds: Size) -> Text { "{seconds / 60}:{(seconds % 60).zero_pad(2)}" }
+
+expect clock(3725) == "12:02:05" and span(3725) == "62:05"
+
+pub fn label(thing: Thing) -> Text {
+  match thing {
+    :hands => "your hands"
+    :cloth => "your cloth"
+    :tray(tray) => "{tray.name} tray"
+    :pan(number) => "pan {number}"
+    :plate(number) => "plate {number}"
+    :counter(counter) => "{counter.name} counter"
+    :handle(:storeroom) => "storeroom door"
+    :handle(:dining_room) => "dining room door"
+    :handle(:washer) => "washer handle"
+  }
+}
+
+// The label as it's used in a sentence.
+pub fn name(thing: Thing) -> Text {
+  if thing is :tray(_) | :counter(_) | :handle(_) { "the {label(thing)}" } else { label(thing) }
+}
+
+pub fn remedy(what: Remedy) -> Text {
+  match what {
+    :wash_hands => "wash your hands"
+    :change_cloth => "change your cloth"
+    :wash_tray(tray) => "wash {name(:tray(tray))} and your hands"
+    :scrub(surface) => "scrub {name(surface)}"
+  }
+}
+
+pub fn chore(what: Chore) -> Text {
+  match what {
+    :step(_) => "walk"
+    :open_door(_, handle) => "open {name(:handle(handle))}"
+    :pick_up(:stove) => "pick up dirty pans"
+    :pick_up(:hatch) => "pick up dirty plates"
+    :pick_up(_) => "pick up clean dishes"
+    :put_down(:rack) => "put the pans away"
+    :put_down(:pass) => "set out the plates"
+    :put_down(_) => "stack the dishes by the washer"
+    :take_tray(tray) => "take {name(:tray(tray))}"
+    :return_tray(tray) => "put back {name(:tray(tray))}"
+    :start_washer => "start the washer"
+    :open_washer => "open the washer"
+    :use_gel => "rub in some hand gel"
+    :wipe(surface) => "wipe {name(surface)}"
+    :remedy(done) => remedy(done)
+    :wait => "wait"
+  }
+}
