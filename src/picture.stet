@@ -97,7 +97,7 @@ fn Picture.append_dishes(self, edit frame: Frame, dishes: [Dish], under: Style) 
 
 fn glyph(dish: Dish) -> Str {
   if dish.thing is :pan(_) {
-    if dish.is_dirty { "■" } else { "□" }
+    if dish.is_dirty { "◆" } else { "◇" }
   } else if dish.is_dirty {
     "●"
   } else {

@@ -8,7 +8,7 @@ test "the opening kitchen shows each station, the dishes and the helper" {
   kitchen = Kitchen {}
   text = drawn(Picture { kitchen }).text()
   expect Station.all.all(station => text.contains(station.label))
-  expect ["■", "□", "●", "○", "(@)"].map(mark => text.count(mark)) == [4, 2, 4, 3, 1]
+  expect ["◆", "◇", "●", "○", "(@)"].map(mark => text.count(mark)) == [4, 2, 4, 3, 1]
 }
 
 test "every dish shows when they're all in one place" {
@@ -18,7 +18,7 @@ test "every dish shows when they're all in one place" {
   }
 
   text = drawn(Picture { kitchen }).text()
-  expect text.count("■") == 6 and text.count("●") == 7
+  expect text.count("◆") == 6 and text.count("●") == 7
 }
 
 test "a tray that she holds isn't on its stand" {
