@@ -50,11 +50,14 @@ pub table Refusal | message: Str {
   still_running   | "The washer is still running."
 }
 
-// Whether what she's holding leaves her able to do this, once she's in the right place.
+// Whether what she's holding leaves her able to do this, once she's in the right place. An empty
+// tray goes under her arm, or into the sink with her hands.
 pub fn allows(kitchen: Kitchen, remedy: Remedy) -> Bool {
+  if kitchen.has_dish_in(:carried) { return false }
   match remedy {
-    :wash_tray(tray) => kitchen.tray == some(tray) and not kitchen.has_dish_in(:carried)
-    :wash_hands | :change_cloth | :scrub(_) => kitchen.has_free_hands()
+    :wash_tray(tray) => kitchen.tray == some(tray)
+    :wash_hands => kitchen.tray is none
+    :change_cloth | :scrub(_) => true
   }
 }
 
@@ -76,7 +79,7 @@ pub fn choose(kitchen: Kitchen, command: Command) -> Chore {
     }
     :wipe => {
       surface = surface_beside(kitchen.spot)
-      if not kitchen.has_free_hands() { fail Refusal.hands_full }
+      if kitchen.has_dish_in(:carried) { fail Refusal.hands_full }
       :wipe(surface)
     }
     :scrub => choose_remedy(kitchen, :scrub(surface_beside(kitchen.spot)))

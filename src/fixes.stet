@@ -74,12 +74,20 @@ pub fn amend(effects: [Effect], fixes: [Fix]) -> List<Effect> {
 // time order.
 pub data Search { rules: read Rules, effects: [Effect], plate: Thing, chances: [Fix] }
 
-// Returns single fixes at different points of the chain, or failing that, one set of several.
+// Returns single fixes at different points of the chain, and then sets of several.
 pub fn Search.suggestions(self) -> List<Suggestion> {
   claim every fixes in result { keeps_clean(@rules, @effects, fixes, @plate) }
 
   var proposed = @single_fixes()
   if proposed.is_empty() { proposed.push(@combined_fixes()) }
+
+  // Scrubbing a counter undoes what a dirty cloth did, and so can hide the better habit.
+  chances = @chances.filter(fix => fix.remedy is not :scrub(_))
+  without_scrubbing = Search { ..self, chances }.combined_fixes()
+  if without_scrubbing.any(fix => fix.remedy is :change_cloth) {
+    proposed.push_unique(without_scrubbing)
+  }
+
   proposed.filter(fixes => not fixes.is_empty() and @specks_left(fixes) == 0)
 }
 

@@ -152,8 +152,6 @@ fn next_job(kitchen: Kitchen) -> Str {
   }
 
   needs = cook.needs(kitchen)
-  is_messy = needs.has(:tidy_prep) or needs.has(:tidy_pass)
-  if is_messy and kitchen.tray is not none { return "put the tray back, so that you can wipe." }
   if needs.has(:tidy_prep) { return "wipe the PREP counter." }
   if needs.has(:tidy_pass) { return "wipe the PASS." }
   if kitchen.has_dish_in(:at(:clean_side)) { return "put away the dishes on the CLEAN side." }

@@ -1,0 +1,89 @@
+// What a finished shift did to its dishes.
+import ./chains { Chain, is_unbroken }
+import ./chores
+import ./events { Remedy }
+import ./fixes { Fix, Search, Suggestion, keeps_clean }
+import ./rules { Rules }
+import ./sesame { Effect, specks }
+import ./shift { Serving, Shift }
+
+pub data Outcome { serving: Serving, amount: Size }
+
+// A dish is affected if it went out with sesame that its recipe doesn't have.
+pub fn Outcome.is_affected(self) -> Bool { @amount > 0 and @serving.order.recipe is not :sesame }
+
+pub type Review {
+  pub readonly rules: Rules,
+  pub readonly shift: Shift,
+  pub readonly effects: List<Effect>,
+  pub readonly outcomes: List<Outcome>,
+}
+
+pub fn Review.new(rules: Rules, shift: Shift) -> Review {
+  effects = shift.effects()
+  outcomes = shift.servings.map(serving => judge(rules, effects, serving))
+  Review { rules, shift, effects, outcomes }
+}
+
+fn judge(rules: Rules, effects: [Effect], serving: Serving) -> Outcome {
+  claim result.amount == specks(rules, effects[..serving.count], serving.count, serving.plate)
+
+  Outcome { serving, amount: sesame.replay(rules, effects[..serving.count]).on(serving.plate) }
+}
+
+// The first scene that comes after this entry of the log.
+pub fn Review.scene_after(self, entry: Size) -> Size {
+  @shift.scenes.partition_point(scene => scene.count <= entry)
+}
+
+// How sesame reached one plate, heaviest route first, and what would have stopped it.
+pub data Findings { routes: List<Chain>, suggestions: List<Suggestion> }
+
+pub fn Review.investigate(self, serving: Serving) -> Findings {
+  require serving.count <= @effects.size
+
+  claim result.routes.is_empty()
+    == (specks(@rules, @effects[..serving.count], serving.count, serving.plate) == 0)
+  claim every route in result.routes {
+    is_unbroken(@rules, @effects[..serving.count], serving.plate, route)
+  }
+
+  claim every suggestion in result.suggestions {
+    keeps_clean(@rules, @effects[..serving.count], suggestion, serving.plate)
+  }
+
+  effects = @effects[..serving.count]
+  chances = @chances()
+  Findings {
+    routes: chains.trace_back(@rules, effects, serving.plate).sorted_by(route => -route[0].amount),
+    suggestions: Search { rules: @rules, effects, plate: serving.plate, chances }.suggestions(),
+  }
+}
+
+const remedies: List<Remedy> = [
+  :wash_hands,
+  :change_cloth,
+  :wash_tray(:red),
+  :wash_tray(:blue),
+  :scrub(:counter(:prep)),
+  :scrub(:counter(:pass)),
+  :scrub(:handle(:storeroom)),
+  :scrub(:handle(:dining_room)),
+  :scrub(:handle(:washer)),
+]
+
+// Each remedy that her hands were free for, between each two chores. A walk touches nothing, so
+// only its last step counts.
+fn Review.chances(self) -> List<Fix> {
+  var found = List<Fix>()
+  for index, scene in @shift.scenes {
+    if @shift.scenes.get(index + 1)?.count == some(scene.count) { continue }
+    for remedy in remedies {
+      if chores.allows(scene.kitchen, remedy) {
+        found.push(Fix { remedy, before: scene.count, time: scene.kitchen.clock })
+      }
+    }
+  }
+
+  found
+}
