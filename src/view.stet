@@ -1,24 +1,30 @@
 // Which screen is showing, and the keys that work on all of them.
 import extra/term_ui as ui
 import ./chores
+import ./debrief { Debrief }
 import ./lesson { Lesson }
 import ./palette { run }
+import ./review { Review }
 import ./shift { Shift }
 import ./work_screen { Work }
 
 const min_columns = 80
 const min_rows = 24
 
-// Each of these loses something, and its key is near the ones for walking, so it's confirmed.
+// None of these can be undone, so each is confirmed.
 table Question | text: Str {
   quit         | "Quit? Nothing is saved."
+  finish       | "Finish the shift now?"
+  restart      | "Leave this review and start a new shift?"
 }
 
-pub type App { lesson: Lesson, work: Work, shows_help: Bool = true, question: Question? = none }
+type Stage = working(Work) | reviewing(Debrief)
 
-pub fn App.new(lesson: Lesson) -> App {
-  App { lesson, work: Work { shift: Shift.new(lesson.service) } }
-}
+fn fresh_shift(lesson: Lesson) -> Stage { :working(Work { shift: Shift.new(lesson.service) }) }
+
+pub type App { lesson: Lesson, stage: Stage, shows_help: Bool = true, question: Question? = none }
+
+pub fn App.new(lesson: Lesson) -> App { App { lesson, stage: fresh_shift(lesson) } }
 
 pub fn App.show(edit self) {
   ui.with_size((columns, rows) => ui.column(height: :fill, style: palette.page, () => {
@@ -28,7 +34,7 @@ pub fn App.show(edit self) {
       briefing()
       if ui.is_pressed(:enter) or ui.is_pressed(:escape) { @shows_help = false }
     } else {
-      @work.show()
+      @show_stage()
       if ui.is_pressed(:char('?')) { @shows_help = true }
     }
   }))
@@ -37,12 +43,36 @@ pub fn App.show(edit self) {
   if @question is some(question) { @ask(question) }
 }
 
+fn App.show_stage(edit self) {
+  match edit @stage {
+    :working(work) => {
+      work.show()
+      if ui.is_pressed(:char('f')) { @question = :finish }
+    }
+    :reviewing(debrief) => {
+      debrief.show()
+      if ui.is_pressed(:char('n')) { @question = :restart }
+    }
+  }
+
+  if @stage is :working(work) and work.shift.is_over() { @finish_shift() }
+}
+
+// This is where the shift first meets the rules.
+fn App.finish_shift(edit self) {
+  if @stage is :working(work) {
+    @stage = :reviewing(Debrief.new(Review.new(@lesson.rules, work.shift)))
+  }
+}
+
 fn App.ask(edit self, question: Question) {
   ui.dialog("question", question.text, () => {
     if ui.is_pressed(:char('y'), help: "yes") {
       @question = none
       match question {
         :quit => ui.quit()
+        :finish => @finish_shift()
+        :restart => @stage = fresh_shift(@lesson)
       }
     }
 

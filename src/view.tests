@@ -1,5 +1,6 @@
 // A Session runs the view with no terminal.
 import extra/tui { Frame }
+import ./helpers { Errand, careful, hasty, nearly_careful }
 
 type Player { app: App, session: ui.Session }
 
@@ -61,4 +62,51 @@ test "the shift waits while the terminal is too small" {
   _ = player.press("z")
   player.session.resize((80, 24))
   expect player.press("").contains("11:00:00")
+}
+
+table key_for(command: chores.Command) -> Str {
+  :go(:up)    => "w"
+  :go(:left)  => "a"
+  :go(:down)  => "s"
+  :go(:right) => "d"
+  :work       => " "
+  :wipe       => "c"
+  :scrub      => "x"
+  :wait       => "z"
+}
+
+fn after_shift(round: [Errand], loaded: Lesson = lesson.standard) -> Player {
+  var player = Player.new(loaded)
+  _ = player.press(
+    "\r" + helpers.commands_for(round, loaded.service).map(command => key_for(command)).join("")
+  )
+  player
+}
+
+test "until it's over, a shift looks the same with sesame as without" {
+  var with_sesame = Player.new()
+  var without = Player.new(lesson.parse(lesson.standard_text.replace("\nsource", "\n#")))
+  var key = "\r"
+  for command in helpers.commands_for(hasty) {
+    expect with_sesame.press(key) == without.press(key)
+    expect with_sesame.frame().runs() == without.frame().runs()
+    key = key_for(command)
+  }
+
+  expect with_sesame.press(key).contains("Sesame reached 8 of 8 dishes")
+  expect without.press(key).contains("Every sesame-free dish that went out was clean.")
+}
+
+test "the list shows which dishes were affected" {
+  var player = after_shift(nearly_careful)
+  screen = player.press("")
+  expect screen.contains("Sesame reached 7 of 8 dishes") and screen.contains("3 went to a guest")
+  expect ["✗", "✓ clean", "in the recipe"].map(mark => screen.count(mark)) == [7, 1, 4]
+}
+
+test "a careful shift is praised, and an empty one isn't" {
+  var player = after_shift(careful)
+  expect player.press("").contains("Every sesame-free dish that went out was clean.")
+  expect player.press("ny").contains("10:00 left")
+  expect player.press("fy").contains("there's no plate to judge")
 }

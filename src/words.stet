@@ -14,6 +14,10 @@ pub fn span(seconds: Size) -> Text { "{seconds / 60}:{(seconds % 60).zero_pad(2)
 
 expect clock(3725) == "12:02:05" and span(3725) == "62:05"
 
+pub fn specks(amount: Size) -> Text {
+  "{amount.with_commas()} {if amount == 1 { "speck" } else { "specks" }}"
+}
+
 pub fn label(thing: Thing) -> Text {
   match thing {
     :hands => "your hands"

@@ -65,6 +65,7 @@ pub fn Work.show(edit self) {
     ui.styled_text(palette.key_row([
       ("Arrows/wasd", "walk"),
       ("z", "wait"),
+      ("f", "finish early"),
       ("?", "help"),
       ("q", "quit"),
     ]))

@@ -1,0 +1,80 @@
+// After the shift: the list of dishes that went out, from which the replays are opened.
+import extra/term_ui as ui
+import extra/tui { Run }
+import ./palette { run }
+import ./review { Outcome, Review }
+import ./words
+
+pub type Debrief { review: Frozen<Review>, selected: Size }
+
+pub fn Debrief.new(take review: Review) -> Debrief {
+  selected = review.outcomes.find_where(outcome => outcome.is_affected()) else 0
+  Debrief { review: Frozen.of(review), selected }
+}
+
+pub fn Debrief.show(edit self) {
+  ui.column(height: :fill, gap: 1, padding: (1, 0), () => {
+    ui.label("THE SHIFT IS OVER", style: palette.title)
+    ui.styled_text(headline(@review))
+    ui.label(pace(@review), style: palette.muted)
+    @dish_list()
+    ui.styled_text(palette.key_row([("↑↓", "choose"), ("n", "new shift"), ("q", "quit")]))
+  })
+}
+
+fn headline(review: Review) -> List<Run> {
+  plain = review.outcomes.count(outcome => outcome.serving.order.recipe is not :sesame)
+  affected = review.outcomes.filter(outcome => outcome.is_affected())
+  if plain == 0 {
+    return [run("No sesame-free dish went out, so there's no plate to judge.")]
+  }
+
+  if affected.is_empty() {
+    return [run("Every sesame-free dish that went out was clean.", palette.good)]
+  }
+
+  dishes = plain.with_noun("dish", "dishes")
+  var runs: List<Run> = [
+    run("Sesame reached {affected.size} of {dishes} that never contained it.", palette.warning),
+  ]
+  allergic = affected.count(outcome => outcome.serving.order.recipe is :allergy)
+  if allergic > 0 {
+    runs.push(run("\n{allergic} went to a guest with a sesame allergy.", palette.alarm))
+  }
+
+  runs
+}
+
+fn pace(review: Review) -> Text {
+  servings = review.shift.servings
+  counts = "Served: {servings.size}   Still waiting: {review.shift.orders_waiting()}"
+  longest = servings.map(serving => serving.waited).max() else return counts
+  "{counts}   Slowest dish: {words.span(longest)}"
+}
+
+const columns = [
+  ui.TableColumn { title: "Time", width: :fixed(9) },
+  ui.TableColumn { title: "Dish", width: :fixed(24) },
+  ui.TableColumn { title: "Guest", width: :fixed(9) },
+  ui.TableColumn { title: "On", width: :fixed(8) },
+  ui.TableColumn { title: "Sesame", width: :fill },
+]
+
+fn Debrief.dish_list(edit self) {
+  @selected = ui.table_list("dishes", columns, @review.outcomes.size, @selected, (row, column) => {
+    ui.styled_text([cell(@review.outcomes[row], column)], wraps: false)
+  })
+}
+
+fn cell(outcome: Outcome, column: Size) -> Run {
+  order = outcome.serving.order
+  match column {
+    0 => run(words.clock(outcome.serving.time))
+    1 => run(order.dish)
+    2 => run(if order.recipe is :allergy { "allergic" } else { "" })
+    3 => run(words.label(outcome.serving.plate))
+    _ if order.recipe is :sesame => run("in the recipe", palette.muted)
+    _ if outcome.is_affected() => run("✗ {words.specks(outcome.amount)}", palette.alarm)
+    else => run("✓ clean", palette.good)
+  }
+}
