@@ -1,11 +1,12 @@
 // After the shift: the list of dishes that went out, from which the replays are opened.
 import extra/term_ui as ui
 import extra/tui { Run }
+import ./film { Film }
 import ./palette { run }
 import ./review { Outcome, Review }
 import ./words
 
-pub type Debrief { review: Frozen<Review>, selected: Size }
+pub type Debrief { review: Frozen<Review>, selected: Size, film: Film? = none }
 
 pub fn Debrief.new(take review: Review) -> Debrief {
   selected = review.outcomes.find_where(outcome => outcome.is_affected()) else 0
@@ -13,12 +14,27 @@ pub fn Debrief.new(take review: Review) -> Debrief {
 }
 
 pub fn Debrief.show(edit self) {
+  if edit @film is some(playing) {
+    playing.show(@review)
+    if ui.is_pressed(:escape) { @film = none }
+  } else {
+    @summary()
+    if ui.is_pressed(:char('v')) { @film = Film.of_shift(@review) }
+  }
+}
+
+fn Debrief.summary(edit self) {
   ui.column(height: :fill, gap: 1, padding: (1, 0), () => {
     ui.label("THE SHIFT IS OVER", style: palette.title)
     ui.styled_text(headline(@review))
     ui.label(pace(@review), style: palette.muted)
     @dish_list()
-    ui.styled_text(palette.key_row([("↑↓", "choose"), ("n", "new shift"), ("q", "quit")]))
+    ui.styled_text(palette.key_row([
+      ("↑↓", "choose"),
+      ("v", "view the whole shift"),
+      ("n", "new shift"),
+      ("q", "quit"),
+    ]))
   })
 }
 

@@ -18,3 +18,16 @@ pub fn key_row(keys: [(Str, Str)]) -> List<Run> {
   for (name, action) in keys { runs += [run(name, key), run(" {action}  ", muted)] }
   runs
 }
+
+// Each band begins at ten times the one before. They're drawn in reverse so that they still show
+// on a terminal with no colors.
+const bands: List<(Size, u8)> = [(1, 229), (10, 220), (100, 208), (1000, 197)]
+
+pub fn heat(amount: Size) -> Style {
+  band = bands.last_where(((least, _)) => amount >= least) else return page
+  Style { color: :numbered(band.1), background: :numbered(16), reverse: true }
+}
+
+pub fn legend() -> List<Run> {
+  [run("Specks ", muted)] + bands.map(((least, _)) => run(" {least}+ ", heat(least)))
+}

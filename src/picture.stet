@@ -1,14 +1,16 @@
 // Draws the kitchen from above, with a row below it for what the helper has on her.
+import extra/term_ui as ui
 import extra/tui { Color, Frame, Style }
 import ./floor { Spot, Station }
 import ./kitchen { Dish, Kitchen, max_mess }
 import ./palette
+import ./sesame { Levels }
 import ./things { Counter, Thing, Tray }
 import ./words
 
 const tile_width = 3
-pub const columns = floor.width * tile_width
-pub const rows = floor.height + 1
+const columns = floor.width * tile_width
+const rows = floor.height + 1
 
 const ground = Style { color: :numbered(239), background: :numbered(234) }
 const wall = Style { color: :numbered(60), background: :numbered(60) }
@@ -23,7 +25,15 @@ table tray_color(tray: Tray) -> Color {
   :blue => :numbered(75)
 }
 
-pub data Picture { kitchen: read Kitchen }
+// Only a replay has any levels to show.
+pub data Picture { kitchen: read Kitchen, levels: Levels = Levels.new() }
+
+pub fn Picture.show_beside(self, side_panel: fn()) {
+  ui.row(height: :fixed(rows), gap: 1, () => {
+    ui.canvas(width: :fixed(columns), (edit frame) => @draw(edit frame))
+    ui.column(width: :fill, side_panel)
+  })
+}
 
 pub fn Picture.draw(self, edit frame: Frame) {
   for spot in floor.spots {
@@ -49,6 +59,7 @@ fn put(edit frame: Frame, spot: Spot, text: Str, style: Style) {
 }
 
 fn Picture.style(self, thing: Thing, usual: Style) -> Style {
+  if @levels.on(thing) > 0 { return palette.heat(@levels.on(thing)) }
   if thing is :tray(tray) { Style { ..usual, color: tray_color(tray) } } else { usual }
 }
 

@@ -46,6 +46,10 @@ pub fn share(amount: Size, percent: Percent) -> Size {
 // The specks on everything at one moment.
 pub type Levels { by_thing: Map<Thing, Size> = Map() }
 
+pub fn Levels.new() -> Levels { Levels {} }
+
+pub fn Levels.carriers(self) -> List<Thing> { @by_thing.keys().filter(thing => @on(thing) > 0) }
+
 pub fn Levels.on(self, thing: Thing) -> Size { @by_thing.get(thing) else 0 }
 
 fn Levels.touch(edit self, rules: Rules, a: Thing, b: Thing) {

@@ -110,3 +110,34 @@ test "a careful shift is praised, and an empty one isn't" {
   expect player.press("ny").contains("10:00 left")
   expect player.press("fy").contains("there's no plate to judge")
 }
+
+fn Player.watch(edit self, time: Duration) -> Text {
+  for _ in 0..time.ms() / 100 {
+    @session.advance(100ms)
+    _ = @frame()
+  }
+
+  @frame().text()
+}
+
+fn Player.text_in(edit self, style: tui.Style) -> Text {
+  @frame()
+    .runs()
+    .flat_map(row => row)
+    .filter(part => part.style == style)
+    .map(part => part.text)
+    .join("|")
+}
+
+test "the whole shift plays back with the sesame in color" {
+  var player = after_shift(hasty)
+  expect player.press("v").contains("20,000")
+  expect not player.text_in(palette.heat(1000)).contains("your hands")
+  expect player.watch(1200ms).contains("You picked up pan 4.")
+  expect player.text_in(palette.heat(1000)).contains("your hands")
+
+  paused = player.press(" ")
+  expect player.watch(1s) == paused
+  expect player.press("\x1b[C".repeat(200)).contains("11:10:00")
+  expect player.press("\x1b").contains("THE SHIFT IS OVER")
+}

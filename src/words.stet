@@ -1,6 +1,6 @@
 // How the kitchen's things and doings are put into words.
 import ./chores { Chore }
-import ./events { Remedy }
+import ./events { Event, Remedy }
 import ./things { Thing }
 
 const opening_hour = 11
@@ -64,5 +64,24 @@ pub fn chore(what: Chore) -> Text {
     :wipe(surface) => "wipe {name(surface)}"
     :remedy(done) => remedy(done)
     :wait => "wait"
+  }
+}
+
+pub fn event(what: Event) -> Text {
+  match what {
+    :left_over(thing) => "Before your shift, {name(thing)} held a sesame dish."
+    :made_with_sesame(thing) => "The cook made a sesame dish, using {name(thing)}."
+    :picked_up(thing) => "You picked up {name(thing)}."
+    :put_down(thing) => "You put down {name(thing)}."
+    :rested(dish, surface) => "You set {name(dish)} on {name(surface)}."
+    :pulled(handle) => "You pulled {name(handle)}."
+    :gripped_cloth => "You handled your cloth."
+    :wiped(surface) => "You wiped {name(surface)}."
+    :washed(thing) => "You washed {name(thing)} with soap."
+    :used_gel => "You rubbed in some hand gel."
+    :machine_washed(dish) => "The washer washed {name(dish)}."
+    :changed_cloth => "You took a fresh cloth."
+    :dished_up(pan, plate) => "The cook tipped the food from {name(pan)} onto {name(plate)}."
+    :slid_over_pass(plate) => "The cook slid {name(plate)} across the pass counter."
   }
 }

@@ -47,13 +47,7 @@ fn Work.obey(edit self, command: Command) {
 
 pub fn Work.show(edit self) {
   @header()
-  ui.row(height: :fixed(picture.rows), gap: 1, () => {
-    ui.canvas(
-      width: :fixed(picture.columns),
-      (edit frame) => Picture { kitchen: @shift.kitchen }.draw(edit frame),
-    )
-    ui.column(width: :fill, () => @orders())
-  })
+  Picture { kitchen: @shift.kitchen }.show_beside(() => @orders())
 
   ui.column(height: :fill, padding: (1, 0), () => {
     ui.separator()
