@@ -4,9 +4,15 @@ import extra/tui { Run }
 import ./film { Film }
 import ./palette { run }
 import ./review { Outcome, Review }
+import ./rewind { Rewind }
 import ./words
 
-pub type Debrief { review: Frozen<Review>, selected: Size, film: Film? = none }
+pub type Debrief {
+  review: Frozen<Review>,
+  selected: Size,
+  rewind: Rewind? = none,
+  film: Film? = none,
+}
 
 pub fn Debrief.new(take review: Review) -> Debrief {
   selected = review.outcomes.find_where(outcome => outcome.is_affected()) else 0
@@ -17,10 +23,22 @@ pub fn Debrief.show(edit self) {
   if edit @film is some(playing) {
     playing.show(@review)
     if ui.is_pressed(:escape) { @film = none }
+  } else if edit @rewind is some(rewinding) {
+    rewinding.show(@review)
+    if ui.is_pressed(:escape) { @rewind = none }
   } else {
     @summary()
+    if @affected_choice() is some(outcome) and ui.is_pressed(:enter) {
+      @rewind = Rewind.new(@review, outcome)
+    }
+
     if ui.is_pressed(:char('v')) { @film = Film.of_shift(@review) }
   }
+}
+
+fn Debrief.affected_choice(self) -> Outcome? {
+  outcome = try @review.outcomes.get(@selected)
+  if outcome.is_affected() { outcome } else { none }
 }
 
 fn Debrief.summary(edit self) {
@@ -29,6 +47,12 @@ fn Debrief.summary(edit self) {
     ui.styled_text(headline(@review))
     ui.label(pace(@review), style: palette.muted)
     @dish_list()
+    if @affected_choice() is not none {
+      ui.styled_text([run("Enter", palette.key), run(" follow this plate backward", palette.title)])
+    } else {
+      ui.label("")
+    }
+
     ui.styled_text(palette.key_row([
       ("↑↓", "choose"),
       ("v", "view the whole shift"),

@@ -25,7 +25,7 @@ pub fn Film.show(edit self, review: Review) {
   ])
   Picture { kitchen: scene.kitchen, levels }.show_beside(() => tally(levels))
   ui.column(height: :fill, padding: (1, 0), () => {
-    ui.styled_text(palette.legend())
+    ui.styled_text([run("Specks ", palette.muted)] + palette.legend())
     ui.separator()
     for entry in review.shift.log[..count].last_items(events_shown) {
       ui.styled_text([

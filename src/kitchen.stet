@@ -56,6 +56,15 @@ pub fn Kitchen.has_dish_in(self, place: Place) -> Bool { @dishes.any(dish => dis
 
 pub fn Kitchen.has_free_hands(self) -> Bool { @tray is none and not @has_dish_in(:carried) }
 
+pub fn Kitchen.is_on_helper(self, thing: Thing) -> Bool {
+  match thing {
+    :hands | :cloth => true
+    :tray(tray) => @tray == some(tray)
+    :pan(_) | :plate(_) => @dishes.any(dish => dish.thing == thing and dish.place is :carried)
+    :counter(_) | :handle(_) => false
+  }
+}
+
 pub fn Kitchen.mess(self, counter: Counter) -> edit Size {
   match counter {
     :prep => @prep_mess

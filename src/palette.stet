@@ -10,6 +10,13 @@ pub const good = Style { ..page, color: :numbered(114) }
 pub const warning = Style { ..page, color: :numbered(221) }
 pub const alarm = Style { ..page, color: :numbered(203), bold: true }
 
+pub const followed = Style {
+  color: :numbered(51),
+  background: :numbered(16),
+  reverse: true,
+  bold: true,
+}
+
 pub fn run(text: Str, style: Style = page) -> Run { Run { text, style } }
 
 // A row of keys, each with what it does.
@@ -28,6 +35,4 @@ pub fn heat(amount: Size) -> Style {
   Style { color: :numbered(band.1), background: :numbered(16), reverse: true }
 }
 
-pub fn legend() -> List<Run> {
-  [run("Specks ", muted)] + bands.map(((least, _)) => run(" {least}+ ", heat(least)))
-}
+pub fn legend() -> List<Run> { bands.map(((least, _)) => run(" {least}+ ", heat(least))) }

@@ -13,6 +13,7 @@ const columns = floor.width * tile_width
 const rows = floor.height + 1
 
 const ground = Style { color: :numbered(239), background: :numbered(234) }
+const footprint = Style { ..ground, color: palette.followed.color }
 const wall = Style { color: :numbered(60), background: :numbered(60) }
 const steel = Style { color: :numbered(252), background: :numbered(238) }
 const grease = Color.numbered(137)
@@ -25,8 +26,13 @@ table tray_color(tray: Tray) -> Color {
   :blue => :numbered(75)
 }
 
-// Only a replay has any levels to show.
-pub data Picture { kitchen: read Kitchen, levels: Levels = Levels.new() }
+// Only a replay has more than the kitchen to show.
+pub data Picture {
+  kitchen: read Kitchen,
+  levels: Levels = Levels.new(),
+  followed: Thing? = none,
+  trail: List<Spot> = [],
+}
 
 pub fn Picture.show_beside(self, side_panel: fn()) {
   ui.row(height: :fixed(rows), gap: 1, () => {
@@ -38,6 +44,7 @@ pub fn Picture.show_beside(self, side_panel: fn()) {
 pub fn Picture.draw(self, edit frame: Frame) {
   for spot in floor.spots {
     match spot.tile() {
+      :open if @trail.has(spot) => put(edit frame, spot, " • ", footprint)
       :open => put(edit frame, spot, " · ", ground)
       :wall => put(edit frame, spot, "███", wall)
       :door(handle) => put(edit frame, spot, "[+]", @style(:handle(handle), steel))
@@ -59,6 +66,7 @@ fn put(edit frame: Frame, spot: Spot, text: Str, style: Style) {
 }
 
 fn Picture.style(self, thing: Thing, usual: Style) -> Style {
+  if @followed == some(thing) { return palette.followed }
   if @levels.on(thing) > 0 { return palette.heat(@levels.on(thing)) }
   if thing is :tray(tray) { Style { ..usual, color: tray_color(tray) } } else { usual }
 }

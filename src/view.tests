@@ -2,6 +2,10 @@
 import extra/tui { Frame }
 import ./helpers { Errand, careful, hasty, nearly_careful }
 
+const left = "\x1b[D"
+const right = "\x1b[C"
+const down = "\x1b[B"
+
 type Player { app: App, session: ui.Session }
 
 fn Player.new(loaded: Lesson = lesson.standard) -> Player {
@@ -138,6 +142,40 @@ test "the whole shift plays back with the sesame in color" {
 
   paused = player.press(" ")
   expect player.watch(1s) == paused
-  expect player.press("\x1b[C".repeat(200)).contains("11:10:00")
+  expect player.press(right.repeat(200)).contains("11:10:00")
   expect player.press("\x1b").contains("THE SHIFT IS OVER")
+}
+
+test "the rewind steps back through each contact to the source" {
+  var player = after_shift(nearly_careful)
+  expect player.press("\r").contains("The sesame is on plate 1.")
+  for (told, carrier) in [
+    ("You picked up plate 1.", "plate 1"),
+    ("(30%) passed from the washer handle to your hands.", "your hands"),
+    ("(15%) passed from your hands to the washer handle.", "washer handle"),
+    ("4,000 specks (20%) passed from pan 2 to your hands.", "your hands"),
+    ("That left 20,000 specks. This is the source.", "pan 2"),
+    ("That left 20,000 specks. This is the source.", "pan 2"),
+  ] {
+    expect player.press(left).contains(told)
+    expect player.text_in(palette.followed).contains(carrier)
+  }
+
+  expect player.press(right).contains("You picked up pan 2.")
+  expect player.press("rr").contains("The cook tipped the food from pan 1 onto plate 1.")
+  expect player.press("r").contains("ROUTE 1 OF 3")
+}
+
+test "the rewind plays by itself, retracing her steps" {
+  var player = after_shift(nearly_careful)
+  _ = player.press("\r")
+  expect player.watch(6s).contains("•")
+  screen = player.watch(40s)
+  expect screen.contains("This is the source.") and screen.contains("Space play")
+  expect player.press(" ").contains("The sesame is on plate 1.")
+}
+
+test "a plate that wasn't affected has no rewind" {
+  var player = after_shift(careful)
+  expect player.press("\r{down}\r").contains("THE SHIFT IS OVER")
 }

@@ -1,0 +1,184 @@
+// Follows the sesame on one plate backward through the shift, stopping at each contact.
+import extra/term_ui as ui
+import extra/tui { Run }
+import ./chains { Leg }
+import ./floor { Spot }
+import ./palette { run }
+import ./picture { Picture }
+import ./review { Findings, Outcome, Review }
+import ./sesame
+import ./words
+
+const frame_time = 100ms
+const frames_at_a_contact = 28
+
+// Sesame can lie on a handle for most of a shift, so a long leg is rewound faster.
+const max_frames_per_leg = 35
+
+pub type Rewind {
+  outcome: Outcome,
+  findings: Findings,
+  route: Size = 0,
+  leg: Size = 0,
+  scene: Size = 0,
+  frames_to_hold: Size = 0,
+  is_playing: Bool = true,
+}
+
+pub fn Rewind.new(review: Review, outcome: Outcome) -> Rewind {
+  require outcome.is_affected()
+
+  var rewind = Rewind { outcome, findings: review.investigate(outcome.serving) }
+  rewind.start_route(review, 0)
+  rewind
+}
+
+fn Rewind.chain(self) -> [Leg] { @findings.routes[@route] }
+
+fn Rewind.current(self) -> Leg { @chain()[@leg] }
+
+fn Rewind.is_at_contact(self, review: Review) -> Bool {
+  @scene == review.scene_after(@current().since)
+}
+
+fn Rewind.is_at_source(self, review: Review) -> Bool {
+  @is_at_contact(review) and @current().giver is none
+}
+
+fn Rewind.start_route(edit self, review: Review, route: Size) {
+  @route = route
+  @leg = 0
+  @scene = review.scene_after(@outcome.serving.count - 1)
+  @frames_to_hold = frames_at_a_contact / 2
+  @is_playing = true
+}
+
+fn Rewind.next_frame(edit self, review: Review) {
+  if @frames_to_hold > 0 {
+    @frames_to_hold -= 1
+    return
+  }
+
+  if @is_at_source(review) {
+    @is_playing = false
+  } else if @is_at_contact(review) {
+    @leg += 1
+  } else {
+    contact = review.scene_after(@current().since)
+    length = review.scene_after(@current().until) - contact
+    @scene = max(@scene - length.ceil_div(max_frames_per_leg), contact)
+  }
+
+  if @is_at_contact(review) { @frames_to_hold = frames_at_a_contact }
+}
+
+fn Rewind.stop_at(edit self, review: Review, leg: Int) {
+  @leg = leg.clamp(0, @chain().size - 1)
+  @scene = review.scene_after(@current().since)
+  @frames_to_hold = 0
+  @is_playing = false
+}
+
+fn Rewind.handle_keys(edit self, review: Review) {
+  if @is_playing and ui.every("rewind", frame_time) { @next_frame(review) }
+  if ui.is_pressed(:left) {
+    @stop_at(review, if @is_at_contact(review) { @leg + 1 } else { @leg })
+  }
+
+  if ui.is_pressed(:right) { @stop_at(review, @leg - 1) }
+  if ui.is_pressed(:char('r')) { @start_route(review, (@route + 1) % @findings.routes.size) }
+  if ui.is_pressed(:char(' ')) {
+    if not @is_playing and @is_at_source(review) {
+      @start_route(review, @route)
+    } else {
+      @is_playing = not @is_playing
+    }
+  }
+}
+
+pub fn Rewind.show(edit self, review: Review) {
+  leg = @current()
+  scene = review.shift.scenes[@scene]
+  serving = @outcome.serving
+  (count, time) = if @is_at_contact(review) {
+    (leg.since + 1, review.shift.log[leg.since].time)
+  } else {
+    (min(scene.count, leg.until), min(scene.kitchen.clock, serving.time))
+  }
+
+  ui.styled_text(
+    [
+      run(" ◀ REWIND  ", palette.title),
+      run("{words.clock(time)}  "),
+      run("{words.specks(@outcome.amount)} in {serving.order.dish}", palette.warning),
+      run(if serving.order.recipe is :allergy { "  SESAME ALLERGY" } else { "" }, palette.alarm),
+    ],
+    wraps: false,
+  )
+
+  levels = sesame.replay(review.rules, review.effects[..count])
+  drawing = Picture { kitchen: scene.kitchen, levels, followed: leg.carrier, trail: @trail(review) }
+  drawing.show_beside(() => @route_panel(review))
+  ui.column(height: :fill, padding: (1, 0), () => {
+    @narrate(review)
+    ui.spacer()
+    ui.styled_text(palette.key_row([
+      ("←→", "earlier/later"),
+      ("Space", if @is_playing { "pause" } else { "play" }),
+      ("r", "next route"),
+      ("Esc", "back"),
+    ]))
+  })
+
+  @handle_keys(review)
+}
+
+// Where she walked with this leg's carrier, from the scene that's showing until the leg's end.
+fn Rewind.trail(self, review: Review) -> List<Spot> {
+  leg = @current()
+  review.shift.scenes[@scene..review.scene_after(leg.until)].filter_map(scene => {
+    if scene.kitchen.is_on_helper(leg.carrier) { some(scene.kitchen.spot) } else { none }
+  })
+}
+
+fn Rewind.narrate(self, review: Review) {
+  leg = @current()
+  carrier = words.name(leg.carrier)
+  if not @is_at_contact(review) {
+    ui.label("The sesame is on {carrier}.", style: palette.title)
+    return ui.label("Going back to see how it got there…", style: palette.muted)
+  }
+
+  ui.label(words.event(review.shift.log[leg.since].event), style: palette.title)
+  amount = words.specks(leg.amount)
+  giver = leg.giver else return ui.label("That left {amount}. This is the source.")
+  percent = review.rules.transfer(giver, leg.carrier)
+  ui.label("{amount} ({percent}%) passed from {words.name(giver)} to {carrier}.")
+}
+
+fn Rewind.route_panel(self, review: Review) {
+  var rows = List<List<Run>>(), current_row = 0
+  for index in 0..@chain().size {
+    if index == @leg { current_row = rows.size }
+    rows += @leg_rows(review, index)
+  }
+
+  ui.label("ROUTE {@route + 1} OF {@findings.routes.size}", style: palette.title)
+  ui.with_size((_, height) => {
+    first = (current_row - height / 2).clamp(0, max(rows.size - height, 0))
+    for row in rows[first..].first_items(height) { ui.styled_text(row, wraps: false) }
+  })
+
+  ui.styled_text([run(" followed ", palette.followed), run(" or specks:", palette.muted)])
+  ui.styled_text(palette.legend())
+}
+
+fn Rewind.leg_rows(self, review: Review, index: Size) -> List<List<Run>> {
+  leg = @chain()[index]
+  style = if index == @leg { palette.followed } else { palette.heat(leg.amount) }
+  var rows: List<List<Run>> = [[run(" {words.label(leg.carrier)} ", style)]]
+  mark = if leg.giver is none { "*" } else { "↑" }
+  time = words.clock(review.shift.log[leg.since].time)
+  rows.push([run(" {mark} {time} {leg.amount.with_commas()}", palette.muted)])
+  rows
+}
