@@ -25,6 +25,7 @@ pub fn Debrief.show(edit self) {
     if ui.is_pressed(:escape) { @film = none }
   } else if edit @rewind is some(rewinding) {
     rewinding.show(@review)
+    if ui.is_pressed(:enter) { @film = rewinding.film_of_fix(@review) }
     if ui.is_pressed(:escape) { @rewind = none }
   } else {
     @summary()

@@ -1,37 +1,62 @@
-// Plays the shift forward with the sesame showing.
+// Plays the shift forward with the sesame showing, as it was or with a suggested fix.
 import extra/term_ui as ui
+import ./fixes { Suggestion }
 import ./palette { run }
 import ./picture { Picture }
-import ./review { Review }
+import ./review { Outcome, Review }
 import ./sesame { Levels }
 import ./words
 
 const frame_time = 90ms
 const scenes_per_skip = 5
+const scenes_before_a_fix = 20
 const events_shown = 3
+const carriers_shown = 14
 
-pub type Film { scene: Size = 0, last_scene: Size, is_playing: Bool = true }
+// One plate's story, told again with some fixes.
+type Retake { outcome: Outcome, changes: Suggestion }
+
+pub type Film { scene: Size = 0, last_scene: Size, is_playing: Bool = true, retake: Retake? = none }
 
 pub fn Film.of_shift(review: Review) -> Film { Film { last_scene: review.shift.scenes.size - 1 } }
 
+// Runs from just before the first fix until the plate goes out.
+pub fn Film.of_fixes(review: Review, outcome: Outcome, changes: Suggestion) -> Film {
+  Film {
+    scene: max(review.scene_after(changes[0].before) - scenes_before_a_fix, 0),
+    last_scene: review.scene_after(outcome.serving.count - 1),
+    retake: Retake { outcome, changes },
+  }
+}
+
+fn Film.levels(self, review: Review) -> Levels {
+  count = review.shift.scenes[@scene].count
+  retake = @retake else return sesame.replay(review.rules, review.effects[..count])
+  so_far = review.effects[..min(count, retake.outcome.serving.count)]
+  sesame.replay(review.rules, fixes.amend(so_far, retake.changes))
+}
+
 pub fn Film.show(edit self, review: Review) {
   scene = review.shift.scenes[@scene]
-  count = scene.count
-  levels = sesame.replay(review.rules, review.effects[..count])
-
-  ui.styled_text([
-    run(" ▶ THE WHOLE SHIFT  ", palette.title),
-    run(words.clock(scene.kitchen.clock)),
-  ])
+  levels = @levels(review)
+  title = if @retake is none { "THE WHOLE SHIFT" } else { "THE SAME SHIFT, WITH THE FIX" }
+  ui.styled_text([run(" ▶ {title}  ", palette.title), run(words.clock(scene.kitchen.clock))])
   Picture { kitchen: scene.kitchen, levels }.show_beside(() => tally(levels))
   ui.column(height: :fill, padding: (1, 0), () => {
     ui.styled_text([run("Specks ", palette.muted)] + palette.legend())
     ui.separator()
-    for entry in review.shift.log[..count].last_items(events_shown) {
-      ui.styled_text([
-        run("{words.clock(entry.time)} ", palette.muted),
-        run(words.event(entry.event)),
-      ])
+    if @retake is some(retake) {
+      for fix in retake.changes
+          .filter(change => change.before < scene.count)
+          .last_items(events_shown) {
+        timed_line(fix.time, "This time, you {words.remedy(fix.remedy)}.")
+      }
+
+      if @scene == @last_scene { verdict(retake.outcome, levels) }
+    } else {
+      for entry in review.shift.log[..scene.count].last_items(events_shown) {
+        timed_line(entry.time, words.event(entry.event))
+      }
     }
 
     ui.spacer()
@@ -64,14 +89,32 @@ fn Film.skip(edit self, scenes: Int) {
   @is_playing = false
 }
 
+fn timed_line(time: Size, text: Str) {
+  ui.styled_text([run("{words.clock(time)} ", palette.muted), run(text)])
+}
+
+fn verdict(outcome: Outcome, levels: Levels) {
+  plate = outcome.serving.plate
+  before = outcome.amount.with_commas()
+  ui.label(
+    "Now {words.name(plate)} goes out with {words.specks(levels.on(plate))}, in place of {before}.",
+    style: palette.good,
+  )
+}
+
 fn tally(levels: Levels) {
   ui.label("SPECKS OF SESAME", style: palette.title)
-  for thing in levels.carriers().sorted_by(carrier => -levels.on(carrier)) {
+  carriers = levels.carriers().sorted_by(carrier => -levels.on(carrier))
+  for thing in carriers.first_items(carriers_shown) {
     amount = levels.on(thing)
     ui.row(gap: 1, () => {
       ui.label(" ", style: palette.heat(amount))
       ui.label(words.label(thing), width: :fill)
-      ui.label(amount.with_commas())
+      ui.label("{amount.with_commas()} ")
     })
+  }
+
+  if carriers.size > carriers_shown {
+    ui.label("  and {carriers.size - carriers_shown} more", style: palette.muted)
   }
 }

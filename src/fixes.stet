@@ -134,12 +134,12 @@ fn Search.heaviest_chain(self, fixes: [Fix]) -> Chain {
   found.max_by(chain => chain[0].amount) else []
 }
 
-// The chances to clean this leg's carrier while it held the sesame, latest first.
+// The chances to interrupt a leg of the shift that `chosen` has amended, latest first.
 fn Search.candidates(self, leg: Leg, chosen: [Fix]) -> List<Fix> {
   var found = @chances.filter(fix => {
     index = fix.before
       + chosen.sum(other => if other.before <= fix.before { other.effects().size } else { 0 })
-    leg.since < index <= leg.until and cleans(fix.remedy, leg.carrier) and not chosen.has(fix)
+    Fix { ..fix, before: index }.interrupts(leg) and not chosen.has(fix)
   })
 
   if found.size > 2 * tries_at_each_end {
@@ -147,6 +147,11 @@ fn Search.candidates(self, leg: Leg, chosen: [Fix]) -> List<Fix> {
   }
 
   found.reversed()
+}
+
+// Whether this cleans the leg's carrier while it holds the sesame.
+pub fn Fix.interrupts(self, leg: Leg) -> Bool {
+  leg.since < @before <= leg.until and cleans(@remedy, leg.carrier)
 }
 
 fn cleans(remedy: Remedy, thing: Thing) -> Bool {

@@ -1,7 +1,9 @@
 // Follows the sesame on one plate backward through the shift, stopping at each contact.
 import extra/term_ui as ui
 import extra/tui { Run }
-import ./chains { Leg }
+import ./chains { Chain, Leg }
+import ./film { Film }
+import ./fix_list { FixList }
 import ./floor { Spot }
 import ./palette { run }
 import ./picture { Picture }
@@ -17,7 +19,8 @@ const max_frames_per_leg = 35
 
 pub type Rewind {
   outcome: Outcome,
-  findings: Findings,
+  routes: List<Chain>,
+  fixes: FixList,
   route: Size = 0,
   leg: Size = 0,
   scene: Size = 0,
@@ -28,12 +31,17 @@ pub type Rewind {
 pub fn Rewind.new(review: Review, outcome: Outcome) -> Rewind {
   require outcome.is_affected()
 
-  var rewind = Rewind { outcome, findings: review.investigate(outcome.serving) }
+  Findings { routes, suggestions } = review.investigate(outcome.serving)
+  var rewind = Rewind { outcome, routes, fixes: FixList { suggestions } }
   rewind.start_route(review, 0)
   rewind
 }
 
-fn Rewind.chain(self) -> [Leg] { @findings.routes[@route] }
+pub fn Rewind.film_of_fix(self, review: Review) -> Film? {
+  Film.of_fixes(review, @outcome, try @fixes.choice())
+}
+
+fn Rewind.chain(self) -> [Leg] { @routes[@route] }
 
 fn Rewind.current(self) -> Leg { @chain()[@leg] }
 
@@ -86,7 +94,7 @@ fn Rewind.handle_keys(edit self, review: Review) {
   }
 
   if ui.is_pressed(:right) { @stop_at(review, @leg - 1) }
-  if ui.is_pressed(:char('r')) { @start_route(review, (@route + 1) % @findings.routes.size) }
+  if ui.is_pressed(:char('r')) { @start_route(review, (@route + 1) % @routes.size) }
   if ui.is_pressed(:char(' ')) {
     if not @is_playing and @is_at_source(review) {
       @start_route(review, @route)
@@ -121,11 +129,13 @@ pub fn Rewind.show(edit self, review: Review) {
   drawing.show_beside(() => @route_panel(review))
   ui.column(height: :fill, padding: (1, 0), () => {
     @narrate(review)
-    ui.spacer()
+    ui.column(height: :fill, () => @fixes.show(review.shift.log))
     ui.styled_text(palette.key_row([
       ("←→", "earlier/later"),
       ("Space", if @is_playing { "pause" } else { "play" }),
-      ("r", "next route"),
+      ("r", "route"),
+      ("↑↓", "fix"),
+      ("Enter", "watch it"),
       ("Esc", "back"),
     ]))
   })
@@ -163,7 +173,7 @@ fn Rewind.route_panel(self, review: Review) {
     rows += @leg_rows(review, index)
   }
 
-  ui.label("ROUTE {@route + 1} OF {@findings.routes.size}", style: palette.title)
+  ui.label("ROUTE {@route + 1} OF {@routes.size}", style: palette.title)
   ui.with_size((_, height) => {
     first = (current_row - height / 2).clamp(0, max(rows.size - height, 0))
     for row in rows[first..].first_items(height) { ui.styled_text(row, wraps: false) }
@@ -177,8 +187,12 @@ fn Rewind.leg_rows(self, review: Review, index: Size) -> List<List<Run>> {
   leg = @chain()[index]
   style = if index == @leg { palette.followed } else { palette.heat(leg.amount) }
   var rows: List<List<Run>> = [[run(" {words.label(leg.carrier)} ", style)]]
+  if @fixes.choice()?.last_where(fix => fix.interrupts(leg)) is some(found) {
+    rows.push([run(" ✂ {words.clock(found.time)} break here", palette.good)])
+  }
+
   mark = if leg.giver is none { "*" } else { "↑" }
   time = words.clock(review.shift.log[leg.since].time)
-  rows.push([run(" {mark} {time} {leg.amount.with_commas()}", palette.muted)])
+  rows.push([run(" {mark} {time}  +{leg.amount.with_commas()}", palette.muted)])
   rows
 }

@@ -1,6 +1,7 @@
 // A Session runs the view with no terminal.
 import extra/tui { Frame }
 import ./helpers { Errand, careful, hasty, nearly_careful }
+import ./rules { Percent }
 
 const left = "\x1b[D"
 const right = "\x1b[C"
@@ -178,4 +179,46 @@ test "the rewind plays by itself, retracing her steps" {
 test "a plate that wasn't affected has no rewind" {
   var player = after_shift(careful)
   expect player.press("\r{down}\r").contains("THE SHIFT IS OVER")
+}
+
+test "a fix is marked on the route, and can be watched" {
+  var player = after_shift(nearly_careful)
+  screen = player.press("\r{down}")
+  expect screen.contains("FIX 2 OF 3") and screen.contains("2. 11:00:55 scrub the washer handle")
+  expect screen.contains("✂ 11:00:55") and screen.count("✂") == 1
+
+  expect not player.press("\r").contains("This time")
+  ending = player.watch(20s)
+  expect ending.contains("This time, you scrub the washer handle.")
+  expect ending.contains("Now plate 1 goes out with 0 specks, in place of 28.")
+  expect player.press("\x1b").contains("FIX 2 OF 3")
+}
+
+test "fixes that only work together are listed together" {
+  var player = after_shift(hasty)
+  screen = player.press("\r{down}")
+  expect screen.contains("these 2 changes together")
+    and screen.contains("change your cloth before you wiped the pass counter")
+}
+
+test "if the rules let nothing work, no fix is shown" {
+  loaded = lesson.parse(lesson.standard_text.replace("with soap    100%", "with soap 0%"))
+  var player = after_shift(hasty, loaded)
+  screen = player.press("\r\r")
+  expect screen.contains("No wash or change of cloth") and not screen.contains("✂")
+}
+
+test "no keys break the review, whatever the shift and the soap" (
+  detours: List<(u8, Errand)>,
+  soap: Percent,
+  choices: List<u8>,
+) {
+  text = lesson.standard_text.replace("100%", "{soap}%").replace("10 minutes", "3 minutes")
+  var player = after_shift(helpers.with_detours(detours), lesson.parse(text))
+  keys = ["\r", "\r", "\x1b", left, left, right, down, " ", "r", "v"]
+  for choice in choices {
+    _ = player.press(keys[choice % keys.size])
+    screen = player.watch(100ms * (choice / 16))
+    expect screen.contains("Esc back") or screen.contains("THE SHIFT IS OVER")
+  }
 }

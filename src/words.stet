@@ -41,7 +41,7 @@ pub fn remedy(what: Remedy) -> Text {
   match what {
     :wash_hands => "wash your hands"
     :change_cloth => "change your cloth"
-    :wash_tray(tray) => "wash {name(:tray(tray))} and your hands"
+    :wash_tray(tray) => "wash hands and {tray.name} tray"
     :scrub(surface) => "scrub {name(surface)}"
   }
 }
@@ -67,21 +67,35 @@ pub fn chore(what: Chore) -> Text {
   }
 }
 
-pub fn event(what: Event) -> Text {
+// Who did it, and what they did.
+fn clause(what: Event) -> (Text, Text) {
   match what {
-    :left_over(thing) => "Before your shift, {name(thing)} held a sesame dish."
-    :made_with_sesame(thing) => "The cook made a sesame dish, using {name(thing)}."
-    :picked_up(thing) => "You picked up {name(thing)}."
-    :put_down(thing) => "You put down {name(thing)}."
-    :rested(dish, surface) => "You set {name(dish)} on {name(surface)}."
-    :pulled(handle) => "You pulled {name(handle)}."
-    :gripped_cloth => "You handled your cloth."
-    :wiped(surface) => "You wiped {name(surface)}."
-    :washed(thing) => "You washed {name(thing)} with soap."
-    :used_gel => "You rubbed in some hand gel."
-    :machine_washed(dish) => "The washer washed {name(dish)}."
-    :changed_cloth => "You took a fresh cloth."
-    :dished_up(pan, plate) => "The cook tipped the food from {name(pan)} onto {name(plate)}."
-    :slid_over_pass(plate) => "The cook slid {name(plate)} across the pass counter."
+    :left_over(thing) => ("The last shift", "left {name(thing)} dirty from a sesame dish")
+    :made_with_sesame(thing) => ("The cook", "made a sesame dish, using {name(thing)}")
+    :picked_up(thing) => (you, "picked up {name(thing)}")
+    :put_down(thing) => (you, "put down {name(thing)}")
+    :rested(dish, surface) => (you, "set {name(dish)} on {name(surface)}")
+    :pulled(handle) => (you, "pulled {name(handle)}")
+    :gripped_cloth => (you, "handled your cloth")
+    :wiped(surface) => (you, "wiped {name(surface)}")
+    :washed(thing) => (you, "washed {name(thing)} with soap")
+    :used_gel => (you, "rubbed in some hand gel")
+    :machine_washed(dish) => ("The washer", "washed {name(dish)}")
+    :changed_cloth => (you, "took a fresh cloth")
+    :dished_up(pan, plate) => ("The cook", "tipped the food from {name(pan)} onto {name(plate)}")
+    :slid_over_pass(plate) => ("The cook", "slid {name(plate)} across the pass counter")
   }
+}
+
+const you: Text = "You"
+
+pub fn event(what: Event) -> Text {
+  (who, did) = clause(what)
+  "{who} {did}."
+}
+
+// This is none if someone else did it.
+pub fn your_deed(what: Event) -> Text? {
+  (who, did) = clause(what)
+  if who == you { did } else { none }
 }
