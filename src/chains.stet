@@ -166,3 +166,10 @@ pub fn trace_back(rules: Rules, effects: [Effect], thing: Thing) -> List<Chain> 
 
   found
 }
+
+// Returns just the heaviest of those chains, or an empty one if the thing is clean.
+pub fn heaviest(rules: Rules, effects: [Effect], thing: Thing) -> Chain {
+  history = sesame.history(rules, effects)
+  lasts = arrivals(rules, effects, history, thing, effects.size)
+  follow(rules, effects, history, lasts.max_by(leg => leg.amount) else return [])
+}

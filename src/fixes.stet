@@ -14,7 +14,8 @@ pub type Suggestion = List<Fix>
 
 // These bound the search, since each try is a whole replay.
 const max_rounds = 10
-const tries_at_each_end = 8
+const max_tries_per_leg = 16
+const max_tries_per_round = 48
 
 spec fn done_by(remedy: Remedy) -> [Effect] {
   match remedy {
@@ -114,7 +115,9 @@ fn Search.combined_fixes(self) -> Suggestion {
   var chosen = List<Fix>()
   for _ in 0..max_rounds {
     options = @heaviest_chain(chosen).flat_map(leg => @candidates(leg, chosen))
-    best = options.min_by(fix => @specks_left(with_fix(chosen, fix))) else break
+    best = outermost(options, max_tries_per_round)
+        .min_by(fix => @specks_left(with_fix(chosen, fix)))
+      else break
     chosen = with_fix(chosen, best)
   }
 
@@ -130,23 +133,24 @@ fn with_fix(fixes: [Fix], fix: Fix) -> Suggestion { (fixes + [fix]).sorted_by(on
 
 // This is empty if the fixes keep the plate clean. Its indexes are those of the amended shift.
 fn Search.heaviest_chain(self, fixes: [Fix]) -> Chain {
-  found = chains.trace_back(@rules, amend(@effects, fixes), @plate)
-  found.max_by(chain => chain[0].amount) else []
+  chains.heaviest(@rules, amend(@effects, fixes), @plate)
 }
 
 // The chances to interrupt a leg of the shift that `chosen` has amended, latest first.
 fn Search.candidates(self, leg: Leg, chosen: [Fix]) -> List<Fix> {
-  var found = @chances.filter(fix => {
+  found = @chances.filter(fix => {
     index = fix.before
       + chosen.sum(other => if other.before <= fix.before { other.effects().size } else { 0 })
     Fix { ..fix, before: index }.interrupts(leg) and not chosen.has(fix)
   })
 
-  if found.size > 2 * tries_at_each_end {
-    found.remove_range(tries_at_each_end, found.size - tries_at_each_end)
-  }
+  outermost(found.reversed(), max_tries_per_leg)
+}
 
-  found.reversed()
+// A fix usually does the most just after sesame is picked up, or just before it's passed on.
+fn outermost(fixes: [Fix], limit: Size) -> List<Fix> {
+  if fixes.size <= limit { return fixes }
+  fixes.first_items(limit / 2) + fixes.last_items(limit / 2)
 }
 
 // Whether this cleans the leg's carrier while it holds the sesame.

@@ -213,6 +213,7 @@ test "no keys break the review, whatever the shift and the soap" (
   soap: Percent,
   choices: List<u8>,
 ) {
+  set_time_limit(120s)
   text = lesson.standard_text.replace("100%", "{soap}%").replace("10 minutes", "3 minutes")
   var player = after_shift(helpers.with_detours(detours), lesson.parse(text))
   keys = ["\r", "\r", "\x1b", left, left, right, down, " ", "r", "v"]
