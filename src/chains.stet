@@ -9,6 +9,7 @@ pub data Leg {
   carrier: Thing,
   giver: Thing?,  // This is none at the source.
   amount: Size,
+  remaining: Size,  // About how much of that was left at the end. It only ranks the legs.
   since: Size,
   until: Size,
 }
@@ -92,7 +93,11 @@ fn arrival(
     rules.dose(carrier)
   }
 
-  if amount == 0 { none } else { Leg { carrier, giver, amount, since, until } }
+  if amount == 0 {
+    none
+  } else {
+    Leg { carrier, giver, amount, remaining: amount, since, until }
+  }
 }
 
 // Lists each time that sesame reached the carrier since it was last clean, latest first.
@@ -111,6 +116,7 @@ fn arrivals(
   }
 
   var legs = List<Leg>(), at = until
+  var kept = 1.0  // The fraction of what's on the carrier at `at` that's still there at `until`.
   while at > 0 and history[at].on(carrier) > 0 {
     invariant at <= until and is_never_clean(rules, effects, carrier, at, until)
     invariant every leg in legs {
@@ -122,13 +128,24 @@ fn arrivals(
     }
 
     at -= 1
-    if arrival(rules, effects, history, carrier, at, until) is some(leg) { legs.push(leg) }
+    arrived = arrival(rules, effects, history, carrier, at, until)
+    if arrived is some(leg) {
+      legs.push(Leg { ..leg, remaining: fraction_of(leg.amount, kept) })
+    }
+
+    had = history[at].on(carrier)
+    stayed = history[at + 1].on(carrier) - (arrived?.amount else 0)
+    if had > 0 { kept *= F64(stayed) / F64(had) }
   }
 
   legs
 }
 
-// Where several contacts fed one carrier, this follows the one that brought the most.
+fn fraction_of(amount: Size, fraction: F64) -> Size {
+  (F64(amount) * fraction).round().to_int() else panic("a fraction of a size fits")
+}
+
+// Where several contacts fed one carrier, this follows the one with the most sesame remaining.
 fn follow(rules: Rules, effects: [Effect], history: [Levels], last: Leg) -> Chain {
   proved require sesame.is_history(rules, effects, history)
   proved require is_sound(rules, effects, last), last.until == effects.size
@@ -143,7 +160,7 @@ fn follow(rules: Rules, effects: [Effect], history: [Levels], last: Leg) -> Chai
 
     candidates = arrivals(rules, effects, history, giver, earliest.since)
     prove not candidates.is_empty()  // So the trail never goes cold.
-    earliest = candidates.max_by(leg => leg.amount) else panic("a giver has sesame to give")
+    earliest = candidates.max_by(leg => leg.remaining) else panic("a giver has sesame to give")
     chain.push(earliest)
   }
 
@@ -171,5 +188,5 @@ pub fn trace_back(rules: Rules, effects: [Effect], thing: Thing) -> List<Chain> 
 pub fn heaviest(rules: Rules, effects: [Effect], thing: Thing) -> Chain {
   history = sesame.history(rules, effects)
   lasts = arrivals(rules, effects, history, thing, effects.size)
-  follow(rules, effects, history, lasts.max_by(leg => leg.amount) else return [])
+  follow(rules, effects, history, lasts.max_by(leg => leg.remaining) else return [])
 }

@@ -18,11 +18,11 @@ test "a door handle carries sesame across a hand wash" {
   ]
   expect trace_back(even_rules(50), effects, :plate(1)) == [
     [
-      Leg { carrier: :plate(1), giver: :hands, amount: 62, since: 5, until: 6 },
-      Leg { carrier: :hands, giver: door, amount: 125, since: 4, until: 5 },
-      Leg { carrier: door, giver: :hands, amount: 250, since: 2, until: 4 },
-      Leg { carrier: :hands, giver: :pan(1), amount: 500, since: 1, until: 2 },
-      Leg { carrier: :pan(1), giver: none, amount: 1000, since: 0, until: 1 },
+      Leg { carrier: :plate(1), giver: :hands, amount: 62, remaining: 62, since: 5, until: 6 },
+      Leg { carrier: :hands, giver: door, amount: 125, remaining: 125, since: 4, until: 5 },
+      Leg { carrier: door, giver: :hands, amount: 250, remaining: 250, since: 2, until: 4 },
+      Leg { carrier: :hands, giver: :pan(1), amount: 500, remaining: 500, since: 1, until: 2 },
+      Leg { carrier: :pan(1), giver: none, amount: 1000, remaining: 1000, since: 0, until: 1 },
     ],
   ]
 }
@@ -31,8 +31,9 @@ test "a contact that came before the sesame isn't blamed" {
   expect carriers([:touch(:hands, :plate(1)), :source(:pan(1)), :touch(:hands, :pan(1))]).is_empty()
 }
 
-test "a chain crosses a poor wash, but never a complete one" {
+test "a chain crosses a poor wash, but doesn't blame what was washed away" {
   effects: List<Effect> = [
+    :source(:pan(1)),
     :source(:pan(1)),
     :source(:pan(1)),
     :touch(:hands, :pan(1)),
@@ -42,7 +43,7 @@ test "a chain crosses a poor wash, but never a complete one" {
     :touch(:hands, :plate(1)),
   ]
   expect carriers(effects, soap: 10) == [[:plate(1), :hands, :pan(1)]]
-  expect carriers(effects, soap: 100) == [[:plate(1), :hands, :pan(2)]]
+  expect carriers(effects, soap: each(99, 100)) == [[:plate(1), :hands, :pan(2)]]
 }
 
 test "each way onto the plate has its own chain" {

@@ -55,7 +55,8 @@ pub fn Review.investigate(self, serving: Serving) -> Findings {
   effects = @effects[..serving.count]
   chances = @chances()
   Findings {
-    routes: chains.trace_back(@rules, effects, serving.plate).sorted_by(route => -route[0].amount),
+    routes: chains.trace_back(@rules, effects, serving.plate)
+      .sorted_by(route => -route[0].remaining),
     suggestions: Search { rules: @rules, effects, plate: serving.plate, chances }.suggestions(),
   }
 }

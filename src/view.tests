@@ -154,7 +154,7 @@ test "the rewind steps back through each contact to the source" {
     ("You picked up plate 1.", "plate 1"),
     ("(30%) passed from the washer handle to your hands.", "your hands"),
     ("(15%) passed from your hands to the washer handle.", "washer handle"),
-    ("4,000 specks (20%) passed from pan 2 to your hands.", "your hands"),
+    ("2,880 specks (20%) passed from pan 2 to your hands.", "your hands"),
     ("That left 20,000 specks. This is the source.", "pan 2"),
     ("That left 20,000 specks. This is the source.", "pan 2"),
   ] {
@@ -162,7 +162,7 @@ test "the rewind steps back through each contact to the source" {
     expect player.text_in(palette.followed).contains(carrier)
   }
 
-  expect player.press(right).contains("You picked up pan 2.")
+  expect player.press(right).contains("You put down pan 2.")
   expect player.press("rr").contains("The cook tipped the food from pan 1 onto plate 1.")
   expect player.press("r").contains("ROUTE 1 OF 3")
 }
