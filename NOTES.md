@@ -12,3 +12,23 @@
 4. Touching only moves sesame. It never makes any, and never gets rid of any.
 5. I can't see the sesame until my shift is over.
 6. With the built-in rules, careful work keeps every plate clean and keeps up with the orders.
+
+## Other rules that a user would notice
+- The clock moves only when you act. A step takes 1 second, a wipe 3, and a wash or a scrub 20.
+- Nothing is random. Each shift starts the same, with sesame left on pan 2 and plate 3.
+- Sesame comes in whole specks, and each share rounds down. So a cleaning of under 100% never
+  removes the last speck.
+- Wiping is a contact, and removes nothing. Changing the cloth isn't a cleaning either: the old one
+  leaves the kitchen with its sesame, whatever the rules say.
+- You can't wash, wipe or change your cloth while you carry dishes. The sink washes an empty tray
+  along with your hands.
+- A dish that's made with sesame never counts as affected.
+- A plate has a route for each contact that brought it sesame since it was last clean. Further
+  back, where several contacts fed one thing, the route follows the one with the most sesame left.
+- A fix is replayed with every other contact as it was, so the time that it takes and the walk to
+  it are left out. It's promised to help that plate only.
+- The search for fixes is bounded. It may miss one, or a shorter one, and says if it found none.
+- A rules file is refused, with its line, for a repeated rule or one that could never apply here.
+  A shift lasts 1 to 480 minutes, orders are 1 to 3,600 seconds apart, and a source leaves at most
+  a billion specks.
+- The instructor can't change the floor plan or how long a chore takes. Nothing is saved.
