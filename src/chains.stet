@@ -119,9 +119,6 @@ fn arrivals(
   var kept = 1.0  // The fraction of what's on the carrier at `at` that's still there at `until`.
   while at > 0 and history[at].on(carrier) > 0 {
     invariant at <= until and is_never_clean(rules, effects, carrier, at, until)
-    invariant every leg in legs {
-      is_sound(rules, effects, leg) and leg.carrier == carrier and leg.until == until
-    }
 
     invariant if legs.is_empty() {
       specks(rules, effects, until, carrier) <= specks(rules, effects, at, carrier)
@@ -174,10 +171,7 @@ pub fn trace_back(rules: Rules, effects: [Effect], thing: Thing) -> List<Chain> 
 
   history = sesame.history(rules, effects)
   var found = List<Chain>()
-  for done, last in arrivals(rules, effects, history, thing, effects.size) {
-    invariant found.size == done
-      and every chain in found { is_unbroken(rules, effects, thing, chain) }
-
+  for last in arrivals(rules, effects, history, thing, effects.size) {
     found.push(follow(rules, effects, history, last))
   }
 

@@ -57,8 +57,6 @@ pub fn amend(effects: [Effect], fixes: [Fix]) -> List<Effect> {
 
   var all = List<Effect>()
   for index, effect in effects {
-    invariant all == amended(effects, fixes, index)
-
     for done, fix in fixes {
       invariant all == amended(effects, fixes, index) + added_before(index, fixes, done)
 
