@@ -23,8 +23,9 @@
 - You can't wash, wipe or change your cloth while you carry dishes. The sink washes an empty tray
   along with your hands.
 - A dish that's made with sesame never counts as affected.
-- A plate has a route for each contact that brought it sesame since it was last clean. Further
-  back, where several contacts fed one thing, the route follows the one with the most sesame left.
+- A plate has a route for each contact that brought it sesame since it was last clean, apart from
+  old ones of which less than half a speck is left. Further back, where several contacts fed one
+  thing, the route follows the one with the most sesame left.
 - A fix is replayed with every other contact as it was, so the time that it takes and the walk to
   it are left out. It's promised to help that plate only.
 - The search for fixes is bounded. It may miss one, or a shorter one, and says if it found none.

@@ -100,7 +100,8 @@ fn arrival(
   }
 }
 
-// Lists each time that sesame reached the carrier since it was last clean, latest first.
+// Lists each time that sesame reached the carrier since it was last clean, latest first. It stops
+// once all the earlier ones together have less than half a speck remaining.
 fn arrivals(
   rules: Rules,
   effects: [Effect],
@@ -133,6 +134,7 @@ fn arrivals(
     had = history[at].on(carrier)
     stayed = history[at + 1].on(carrier) - (arrived?.amount else 0)
     if had > 0 { kept *= F64(stayed) / F64(had) }
+    if not legs.is_empty() and fraction_of(had, kept) == 0 { break }
   }
 
   legs
@@ -164,7 +166,7 @@ fn follow(rules: Rules, effects: [Effect], history: [Levels], last: Leg) -> Chai
   chain
 }
 
-// Returns a chain for each time that sesame reached the thing since it was last clean.
+// Returns a chain for each of the arrivals that make up the sesame on the thing.
 pub fn trace_back(rules: Rules, effects: [Effect], thing: Thing) -> List<Chain> {
   claim result.is_empty() == (specks(rules, effects, effects.size, thing) == 0)
   claim every chain in result { is_unbroken(rules, effects, thing, chain) }

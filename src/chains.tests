@@ -61,3 +61,10 @@ test "the chains brought enough to explain all that's on the plate" (
   brought = trace_back(rules, effects, :plate(1)).sum(chain => chain[0].amount)
   expect brought >= sesame.replay(rules, effects).on(:plate(1))
 }
+
+test "a contact that's been washed down to nothing has no chain, unless it's the only one" {
+  washed: List<Effect> = [:source(:plate(1)), :clean(:plate(1), :soap), :clean(:plate(1), :soap)]
+  expect carriers(washed, soap: 99) == [[:plate(1)]]
+  again = washed + [:source(:pan(1)), :touch(:pan(1), :plate(1)), :clean(:plate(1), :soap)]
+  expect carriers(again, soap: 99) == [[:plate(1), :pan(1)]]
+}

@@ -12,6 +12,7 @@ const scenes_per_skip = 5
 const scenes_before_a_fix = 20
 const events_shown = 3
 const carriers_shown = 14
+const tally_columns = 25
 
 // One plate's story, told again with some fixes.
 type Retake { outcome: Outcome, changes: Suggestion }
@@ -107,7 +108,7 @@ fn tally(levels: Levels) {
   carriers = levels.carriers().sorted_by(carrier => -levels.on(carrier))
   for thing in carriers.first_items(carriers_shown) {
     amount = levels.on(thing)
-    ui.row(gap: 1, () => {
+    ui.row(width: :fixed(tally_columns), gap: 1, () => {
       ui.label(" ", style: palette.heat(amount))
       ui.label(words.label(thing), width: :fill)
       ui.label("{amount.with_commas()} ")
