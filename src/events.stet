@@ -1,5 +1,6 @@
 // The entries in a shift's log.
-import ./sesame { Effect }
+import ./rules { Rules }
+import ./sesame { Effect, specks }
 import ./things { Thing, Tray }
 
 pub type Event =
@@ -18,7 +19,29 @@ pub type Event =
   | dished_up(Thing, Thing)  // Food went from the pan to the plate.
   | slid_over_pass(Thing)
 
+// Whether the event is a contact between these two things.
+spec fn brings_together(event: Event, a: Thing, b: Thing) -> Bool {
+  match event {
+    :picked_up(held) | :put_down(held) | :pulled(held) => a == :hands and b == held
+    :rested(upper, lower) | :dished_up(upper, lower) => a == upper and b == lower
+    :gripped_cloth => a == :hands and b == :cloth
+    :wiped(surface) => a == :cloth and b == surface
+    :slid_over_pass(plate) => a == plate and b == :counter(:pass)
+    else => false
+  }
+}
+
 pub fn Event.effect(self) -> Effect {
+  // Each cleaner's rules apply only where that cleaner was used, and only to what it was used on.
+  claim match result {
+    :clean(thing, :soap) => self == :washed(thing)
+    :clean(thing, :gel) => self == :used_gel and thing == :hands
+    :clean(thing, :washer) => self == :machine_washed(thing)
+    :fresh_cloth => self == :changed_cloth
+    :source(thing) => self == :left_over(thing) or self == :made_with_sesame(thing)
+    :touch(a, b) => brings_together(self, a, b)
+  }
+
   match self {
     :left_over(thing) | :made_with_sesame(thing) => :source(thing)
     :picked_up(thing) | :put_down(thing) | :pulled(thing) => :touch(:hands, thing)
@@ -31,6 +54,14 @@ pub fn Event.effect(self) -> Effect {
     :changed_cloth => :fresh_cloth
     :slid_over_pass(plate) => :touch(plate, :counter(:pass))
   }
+}
+
+// If the instructor says that gel does nothing, she's never led to believe that it helped.
+pub proof fn useless_gel_changes_nothing(rules: Rules, effects: [Effect], at: Size, thing: Thing) {
+  require at < effects.size and effects[at] == Event.used_gel.effect()
+  require (rules.removals.get((:gel, :hands)) else 0) == 0
+
+  claim specks(rules, effects, at + 1, thing) == specks(rules, effects, at, thing)
 }
 
 // A way to break a chain. A suggested one has the same events as one that the helper really does.

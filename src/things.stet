@@ -17,6 +17,16 @@ pub type Thing =
 pub type Kind = hands | cloth | tray | pan | plate | counter | handle
 
 pub fn Thing.kind(self) -> Kind {
+  claim match result {
+    :hands => self is :hands
+    :cloth => self is :cloth
+    :tray => self is :tray(_)
+    :pan => self is :pan(_)
+    :plate => self is :plate(_)
+    :counter => self is :counter(_)
+    :handle => self is :handle(_)
+  }
+
   match self {
     :hands => :hands
     :cloth => :cloth
