@@ -2,6 +2,7 @@
 import ./events { Event }
 import ./kitchen { Cooking, Dish, Kitchen, max_mess }
 import ./lesson { Recipe, Service }
+import ./things { Thing }
 
 const cooking_seconds = 20
 const eating_seconds = 45
@@ -18,7 +19,25 @@ pub fn needs(kitchen: Kitchen) -> List<Need> {
   })
 }
 
+spec fn is_in_washer(kitchen: Kitchen, thing: Thing) -> Bool {
+  any dish in kitchen.dishes { dish.thing == thing and dish.place == :at(:washer) }
+}
+
 pub fn pass_second(edit kitchen: Kitchen, service: Service) -> List<Event> {
+  claim kitchen.clock == old kitchen.clock + 1
+
+  // Without the helper, nothing is cleaned but what's in the washer as it stops, and no sesame
+  // arrives but for an order that's made with it.
+  claim every event in result {
+    match event {
+      :machine_washed(thing) =>
+        old kitchen.washer == :running(kitchen.clock) and is_in_washer(old kitchen, thing)
+      :made_with_sesame(_) => service.order(old kitchen.served).recipe is :sesame
+      :slid_over_pass(_) | :dished_up(_, _) => true
+      else => false
+    }
+  }
+
   kitchen.clock += 1
   for edit dish in kitchen.dishes {
     if dish.place == :at_table(kitchen.clock) { dish.place = :at(:hatch) }
@@ -37,8 +56,19 @@ pub fn pass_second(edit kitchen: Kitchen, service: Service) -> List<Event> {
   happened
 }
 
+spec fn washes_for(dishes: [Dish]) -> [Event] {
+  dishes.filter(dish => dish.place == :at(:washer)).map(dish => Event.machine_washed(dish.thing))
+}
+
 // The dishes look clean afterward, whatever the rules say is still on them.
 fn run_washer(edit kitchen: Kitchen) -> List<Event> {
+  // When it stops, it has washed each dish that's inside once, and no other.
+  claim if old kitchen.washer == :running(kitchen.clock) {
+    result == washes_for((old kitchen).dishes)
+  } else {
+    result.is_empty()
+  }
+
   if kitchen.washer != :running(kitchen.clock) { return [] }
   kitchen.washer = :finished
   var happened = List<Event>()
