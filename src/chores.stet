@@ -50,9 +50,21 @@ pub table Refusal | message: Str {
   still_running   | "The washer is still running."
 }
 
+pub spec fn carries_no_dish(kitchen: Kitchen) -> Bool {
+  every dish in kitchen.dishes { dish.place is not :carried }
+}
+
+pub spec fn is_free_for(kitchen: Kitchen, remedy: Remedy) -> Bool {
+  carries_no_dish(kitchen)
+    and (remedy is not :wash_hands or kitchen.tray is none)
+    and (remedy is not :wash_tray(tray) or kitchen.tray == some(tray))
+}
+
 // Whether what she's holding leaves her able to do this, once she's in the right place. An empty
 // tray goes under her arm, or into the sink with her hands.
 pub fn allows(kitchen: Kitchen, remedy: Remedy) -> Bool {
+  claim result == is_free_for(kitchen, remedy)
+
   if kitchen.has_dish_in(:carried) { return false }
   match remedy {
     :wash_tray(tray) => kitchen.tray == some(tray)
@@ -63,6 +75,29 @@ pub fn allows(kitchen: Kitchen, remedy: Remedy) -> Bool {
 
 // Fails with a Refusal if the command can't be done here and now.
 pub fn choose(kitchen: Kitchen, command: Command) -> Chore {
+  // She cleans only what she asks to, in the place for it, and with her hands free.
+  spec beside = kitchen.spot.within_reach()
+  claim if succeeds {
+    match result {
+      :remedy(:wash_hands | :wash_tray(_)) => command is :work and beside == some(:station(:sink))
+      :remedy(:change_cloth) => command is :work and beside == some(:station(:linen))
+      :remedy(:scrub(surface)) => command is :scrub and beside?.surface() == some(surface)
+      :use_gel => command is :work and beside == some(:station(:gel)) and carries_no_dish(kitchen)
+      :wipe(surface) => beside?.surface() == some(surface) and carries_no_dish(kitchen)
+      else => true
+    }
+  }
+
+  claim if succeeds and result is :remedy(remedy) { is_free_for(kitchen, remedy) }
+
+  // And there, she's never refused.
+  claim if carries_no_dish(kitchen) {
+    if command is :work and beside is some(:station(:sink | :linen))
+        or command is :scrub and beside?.surface() is not none {
+      succeeds and result is :remedy(_)
+    }
+  }
+
   match command {
     :go(direction) => {
       next = kitchen.spot.toward(direction)
@@ -77,11 +112,7 @@ pub fn choose(kitchen: Kitchen, command: Command) -> Chore {
       some(:door(_)) => fail Refusal.just_walk
       else => fail Refusal.nothing_here
     }
-    :wipe => {
-      surface = surface_beside(kitchen.spot)
-      if kitchen.has_dish_in(:carried) { fail Refusal.hands_full }
-      :wipe(surface)
-    }
+    :wipe => choose_wipe(kitchen)
     :scrub => choose_remedy(kitchen, :scrub(surface_beside(kitchen.spot)))
     :wait => :wait
   }
@@ -97,7 +128,7 @@ fn choose_at(kitchen: Kitchen, station: Station) -> Chore {
     :dirty_side => choose_put_down(kitchen, station, :wants_dirty)
     :rack => choose_put_down(kitchen, station, :wants_pans)
     :pass => choose_put_down(kitchen, station, :wants_plates)
-    :prep => choose(kitchen, :wipe)
+    :prep => choose_wipe(kitchen)
     :red_stand => choose_tray(kitchen, :red)
     :blue_stand => choose_tray(kitchen, :blue)
     :linen => choose_remedy(kitchen, :change_cloth)
@@ -113,6 +144,12 @@ fn choose_at(kitchen: Kitchen, station: Station) -> Chore {
       :finished => :open_washer
     }
   }
+}
+
+fn choose_wipe(kitchen: Kitchen) -> Chore {
+  surface = surface_beside(kitchen.spot)
+  if kitchen.has_dish_in(:carried) { fail Refusal.hands_full }
+  :wipe(surface)
 }
 
 fn choose_remedy(kitchen: Kitchen, remedy: Remedy) -> Chore {
@@ -151,8 +188,37 @@ fn choose_put_down(kitchen: Kitchen, station: Station, otherwise: Refusal) -> Ch
   :put_down(station)
 }
 
+spec fn is_each_move_logged(before: [Dish], after: [Dish], happened: [Event]) -> Bool {
+  after.size == before.size and every i, dish in before {
+    after[i].thing == dish.thing and match (dish.place is :carried, after[i].place is :carried) {
+      (false, true) => happened.has(:picked_up(dish.thing))
+      (true, false) => happened.has(:put_down(dish.thing))
+      else => true
+    }
+  }
+}
+
 // Does a chore that `choose` returned. The caller lets its time pass.
 pub fn perform(edit kitchen: Kitchen, chore: Chore) -> List<Event> {
+  claim kitchen.clock == old kitchen.clock
+
+  // Gel and the remedies clean just what they say. Every other chore only touches things.
+  claim match chore {
+    :use_gel => result == [:used_gel]
+    :remedy(remedy) => result == remedy.events()
+    else => every event in result {
+      event is :picked_up(_)
+        | :put_down(_)
+        | :rested(_, _)
+        | :pulled(_)
+        | :gripped_cloth
+        | :wiped(_)
+    }
+  }
+
+  // No dish comes into her hands, or leaves them, without being touched.
+  claim is_each_move_logged((old kitchen).dishes, kitchen.dishes, result)
+
   match chore {
     :step(spot) => {
       kitchen.spot = spot
