@@ -108,6 +108,13 @@ fn Debrief.dish_list(edit self) {
 }
 
 fn cell(outcome: Outcome, column: Size) -> Run {
+  // A dish is called clean only if it has no sesame at all, and an affected one is in alarm colors.
+  claim if column == 4 {
+    (result.text == "✓ clean")
+        == (outcome.amount == 0 and outcome.serving.order.recipe is not :sesame)
+      and (result.style == palette.alarm) == outcome.is_affected()
+  }
+
   order = outcome.serving.order
   match column {
     0 => run(words.clock(outcome.serving.time))

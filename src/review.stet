@@ -10,7 +10,12 @@ import ./shift { Serving, Shift }
 pub data Outcome { serving: Serving, amount: Size }
 
 // A dish is affected if it went out with sesame that its recipe doesn't have.
-pub fn Outcome.is_affected(self) -> Bool { @amount > 0 and @serving.order.recipe is not :sesame }
+pub fn Outcome.is_affected(self) -> Bool {
+  // There's no safe amount.
+  claim result == (@amount != 0 and @serving.order.recipe is :plain | :allergy)
+
+  @amount > 0 and @serving.order.recipe is not :sesame
+}
 
 pub type Review {
   pub readonly rules: Rules,
@@ -18,15 +23,39 @@ pub type Review {
   pub readonly effects: List<Effect>,
   pub readonly outcomes: List<Outcome>,
 }
+  // What's replayed is the shift that she worked, entry for entry.
+  claim @effects.size == @shift.log.size
+    and every i, entry in @shift.log { @effects[i] == entry.event.effect() }
+
+  // Each dish that went out is judged, by the specks that were on its plate at that moment.
+  claim @outcomes.size == @shift.servings.size and every i, serving in @shift.servings {
+    @outcomes[i].serving == serving
+      and serving.count <= @effects.size
+      and @outcomes[i].amount == specks_served(@rules, @effects, serving)
+  }
+
+spec fn specks_served(rules: Rules, effects: [Effect], serving: Serving) -> Int {
+  if serving.count > effects.size { return 0 }
+  specks(rules, effects[..serving.count], serving.count, serving.plate)
+}
 
 pub fn Review.new(rules: Rules, shift: Shift) -> Review {
+  claim identical(result.rules, rules) and identical(result.shift, shift)
+
+  // If even one speck reached a guest who's allergic, she's told.
+  claim every i, serving in shift.servings {
+    if serving.order.recipe is :allergy and specks_served(rules, result.effects, serving) > 0 {
+      result.outcomes[i].is_affected()
+    }
+  }
+
   effects = shift.effects()
   outcomes = shift.servings.map(serving => judge(rules, effects, serving))
   Review { rules, shift, effects, outcomes }
 }
 
 fn judge(rules: Rules, effects: [Effect], serving: Serving) -> Outcome {
-  claim result.amount == specks(rules, effects[..serving.count], serving.count, serving.plate)
+  claim result.serving == serving and result.amount == specks_served(rules, effects, serving)
 
   Outcome { serving, amount: sesame.replay(rules, effects[..serving.count]).on(serving.plate) }
 }

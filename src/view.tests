@@ -109,6 +109,37 @@ test "the list shows which dishes were affected" {
   expect ["✗", "✓ clean", "in the recipe"].map(mark => screen.count(mark)) == [7, 1, 4]
 }
 
+test "each row of the list has its dish's time, guest, plate and specks" {
+  var player = after_shift(nearly_careful)
+  rows = player.press("").lines().map(line => line.words().list().join(" "))
+  expect rows[8..11] == [
+    "11:00:21 Sesame noodles plate 5 in the recipe",
+    "11:01:10 Tomato soup plate 6 ✓ clean",
+    "11:03:02 Pea risotto allergic plate 1 ✗ 28 specks",
+  ]
+}
+
+// Sesame can only get from the prep counter, by the cloth and the pass counter, onto a plate.
+const one_speck_rules = """
+  source counter 100
+  touch counter -> cloth 100%
+  touch cloth -> counter 100%
+  touch counter -> plate 1%
+  shift 2 minutes
+  orders every 50 seconds
+  order sesame Halva
+  order allergy Leek soup
+  """
+
+test "a single speck is listed, and has a route and a fix" {
+  var player = after_shift(hasty, lesson.parse(one_speck_rules))
+  screen = player.press("")
+  expect screen.contains("Sesame reached 1 of 1 dish ") and screen.contains("1 went to a guest")
+  expect screen.contains("✗ 1 speck\n") and not screen.contains("clean")
+  expect player.press("\r").contains("1 speck in Leek soup  SESAME ALLERGY")
+  expect player.press("").contains("the plate stays clean")
+}
+
 test "a careful shift is praised, and an empty one isn't" {
   var player = after_shift(careful)
   expect player.press("").contains("Every sesame-free dish that went out was clean.")
