@@ -5,10 +5,23 @@ import ./palette
 import ./shift { Entry }
 import ./words
 
-pub data FixList { suggestions: List<Suggestion>, selected_row: Size = 0 }
+pub type FixList { pub readonly suggestions: List<Suggestion>, selected_row: Size = 0 }
+
+pub fn FixList.new(take suggestions: List<Suggestion>) -> FixList { FixList { suggestions } }
 
 // Each row's suggestion, and its fix within that.
 fn FixList.rows(self) -> List<(Size, Size)> {
+  // Part of a suggestion may not work, so each of its fixes has a row, once and in order.
+  claim every index, suggestion in @suggestions {
+    every step in 0..suggestion.size { result.has((index, step)) }
+  }
+
+  claim every row in result {
+    row.0 < @suggestions.size and row.1 < @suggestions[row.0].size
+  }
+
+  claim every i in 1..result.size { result[i - 1] < result[i] }
+
   var rows = List<(Size, Size)>()
   for index, suggestion in @suggestions {
     for step in 0..suggestion.size { rows.push((index, step)) }
@@ -18,11 +31,20 @@ fn FixList.rows(self) -> List<(Size, Size)> {
 }
 
 pub fn FixList.choice(self) -> Suggestion? {
+  // What's marked on the route and replayed is the whole of the selected row's suggestion.
+  claim if @rows().get(@selected_row) is some((index, _)) {
+    result == some(@suggestions[index])
+  } else {
+    result is none
+  }
+
   (index, _) = try @rows().get(@selected_row)
   @suggestions[index]
 }
 
 pub fn FixList.show(edit self, log: [Entry]) {
+  claim @suggestions == old @suggestions
+
   rows = @rows()
   (chosen, _) = rows.get(@selected_row) else return ui.text(
     "No wash or change of cloth that was tried kept this plate clean.",

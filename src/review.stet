@@ -68,18 +68,23 @@ pub fn Review.scene_after(self, entry: Size) -> Size {
 // How sesame reached one plate, heaviest route first, and what would have stopped it.
 pub data Findings { routes: List<Chain>, suggestions: List<Suggestion> }
 
+pub spec fn Review.explains(
+  self,
+  serving: Serving,
+  routes: [Chain],
+  suggestions: [Suggestion],
+) -> Bool {
+  if serving.count > @effects.size { return false }
+  effects = @effects[..serving.count]
+  routes.is_empty() == (specks_served(@rules, @effects, serving) == 0)
+    and (every route in routes { is_unbroken(@rules, effects, serving.plate, route) })
+    and every suggestion in suggestions { keeps_clean(@rules, effects, suggestion, serving.plate) }
+}
+
 pub fn Review.investigate(self, serving: Serving) -> Findings {
   require serving.count <= @effects.size
 
-  claim result.routes.is_empty()
-    == (specks(@rules, @effects[..serving.count], serving.count, serving.plate) == 0)
-  claim every route in result.routes {
-    is_unbroken(@rules, @effects[..serving.count], serving.plate, route)
-  }
-
-  claim every suggestion in result.suggestions {
-    keeps_clean(@rules, @effects[..serving.count], suggestion, serving.plate)
-  }
+  claim @explains(serving, result.routes, result.suggestions)
 
   effects = @effects[..serving.count]
   chances = @chances()

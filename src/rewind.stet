@@ -31,8 +31,11 @@ pub type Rewind {
 pub fn Rewind.new(review: Review, outcome: Outcome) -> Rewind {
   require outcome.is_affected()
 
+  // The screen is given whole routes, and whole suggestions.
+  claim review.explains(outcome.serving, result.routes, result.fixes.suggestions)
+
   Findings { routes, suggestions } = review.investigate(outcome.serving)
-  var rewind = Rewind { outcome, routes, fixes: FixList { suggestions } }
+  var rewind = Rewind { outcome, routes, fixes: FixList.new(suggestions) }
   rewind.start_route(review, 0)
   rewind
 }
