@@ -73,9 +73,24 @@ pub fn amend(effects: [Effect], fixes: [Fix]) -> List<Effect> {
 // time order.
 pub data Search { rules: read Rules, effects: [Effect], plate: Thing, chances: [Fix] }
 
+pub spec fn are_among(fixes: [Fix], chances: [Fix]) -> Bool {
+  every fix in fixes { chances.has(fix) }
+}
+
+pub spec fn are_in_order(fixes: [Fix]) -> Bool {
+  every later in 0..fixes.size {
+    every earlier in 0..later { fixes[earlier].before <= fixes[later].before }
+  }
+}
+
+spec fn is_plan(fixes: [Fix], chances: [Fix]) -> Bool {
+  are_among(fixes, chances) and are_in_order(fixes)
+}
+
 // Returns single fixes at different points of the chain, and then sets of several.
 pub fn Search.suggestions(self) -> List<Suggestion> {
   claim every fixes in result { keeps_clean(@rules, @effects, fixes, @plate) }
+  claim every fixes in result { fixes.size > 0 and is_plan(fixes, @chances) }
 
   var proposed = @single_fixes()
   if proposed.is_empty() { proposed.push(@combined_fixes()) }
@@ -97,6 +112,8 @@ fn Search.specks_left(self, fixes: [Fix]) -> Size {
 }
 
 fn Search.single_fixes(self) -> List<Suggestion> {
+  claim every fixes in result { is_plan(fixes, @chances) }
+
   var found = List<Suggestion>()
   for leg in @heaviest_chain([]) {
     if @candidates(leg, []).last_where(fix => @specks_left([fix]) == 0) is some(latest) {
@@ -110,6 +127,8 @@ fn Search.single_fixes(self) -> List<Suggestion> {
 // Breaks the heaviest chain that's left, again and again, and then drops the fixes that others have
 // made needless.
 fn Search.combined_fixes(self) -> Suggestion {
+  claim is_plan(result, @chances)
+
   var chosen = List<Fix>()
   for _ in 0..max_rounds {
     options = @heaviest_chain(chosen).flat_map(leg => @candidates(leg, chosen))
@@ -136,6 +155,8 @@ fn Search.heaviest_chain(self, fixes: [Fix]) -> Chain {
 
 // The chances to interrupt a leg of the shift that `chosen` has amended, latest first.
 fn Search.candidates(self, leg: Leg, chosen: [Fix]) -> List<Fix> {
+  claim are_among(result, @chances)
+
   found = @chances.filter(fix => {
     index = fix.before
       + chosen.sum(other => if other.before <= fix.before { other.effects().size } else { 0 })

@@ -2,7 +2,7 @@
 import ./chains { Chain, is_unbroken }
 import ./chores
 import ./events { Remedy }
-import ./fixes { Fix, Search, Suggestion, keeps_clean }
+import ./fixes { Fix, Search, Suggestion, are_in_order, keeps_clean }
 import ./rules { Rules }
 import ./sesame { Effect, specks }
 import ./shift { Serving, Shift }
@@ -81,10 +81,36 @@ pub spec fn Review.explains(
     and every suggestion in suggestions { keeps_clean(@rules, effects, suggestion, serving.plate) }
 }
 
+spec fn Review.was_possible(self, fix: Fix) -> Bool {
+  any scene in @shift.scenes {
+    scene.count == fix.before
+      and scene.kitchen.clock == fix.time
+      and chores.is_free_for(scene.kitchen, fix.remedy)
+  }
+}
+
 pub fn Review.investigate(self, serving: Serving) -> Findings {
   require serving.count <= @effects.size
 
   claim @explains(serving, result.routes, result.suggestions)
+
+  // By the kitchen's clock, each route only goes back in time. The heaviest comes first.
+  claim every route in result.routes {
+    every i in 1..route.size {
+      @shift.log[route[i].since].time <= @shift.log[route[i - 1].since].time
+    }
+  }
+
+  claim every i in 1..result.routes.size {
+    result.routes[i - 1][0].remaining >= result.routes[i][0].remaining
+  }
+
+  // She's never told to do something at a moment when her hands were full.
+  claim every suggestion in result.suggestions {
+    suggestion.size > 0
+      and are_in_order(suggestion)
+      and every fix in suggestion { @was_possible(fix) }
+  }
 
   effects = @effects[..serving.count]
   chances = @chances()
@@ -110,6 +136,8 @@ const remedies: List<Remedy> = [
 // Each remedy that her hands were free for, between each two chores. A walk touches nothing, so
 // only its last step counts.
 fn Review.chances(self) -> List<Fix> {
+  claim every fix in result { @was_possible(fix) }
+
   var found = List<Fix>()
   for index, scene in @shift.scenes {
     if @shift.scenes.get(index + 1)?.count == some(scene.count) { continue }
