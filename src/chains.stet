@@ -39,8 +39,36 @@ spec fn is_never_clean(
   every count in since + 1..until + 1 { specks(rules, effects, count, thing) > 0 }
 }
 
+// The specks that reach a thing in the effect at this index.
+spec fn brought(rules: Rules, effects: [Effect], index: Int, thing: Thing) -> Int {
+  match effects.get(index) {
+    some(:source(target)) if target == thing => rules.dose(thing)
+    some(:touch(a, b)) if a == thing =>
+      portion(specks(rules, effects, index, b), rules.transfer(b, thing))
+    some(:touch(a, b)) if b == thing =>
+      portion(specks(rules, effects, index, a), rules.transfer(a, thing))
+    else => 0
+  }
+}
+
+// One contact can take all of a thing's sesame and bring it more. The thing was never clean, but
+// the old sesame is gone.
+spec fn is_never_replaced(
+  rules: Rules,
+  effects: [Effect],
+  thing: Thing,
+  first: Int,
+  until: Int,
+) -> Bool {
+  every index in first..until {
+    specks(rules, effects, index + 1, thing) > brought(rules, effects, index, thing)
+  }
+}
+
 spec fn is_sound(rules: Rules, effects: [Effect], leg: Leg) -> Bool {
-  is_real(rules, effects, leg) and is_never_clean(rules, effects, leg.carrier, leg.since, leg.until)
+  is_real(rules, effects, leg)
+    and is_never_clean(rules, effects, leg.carrier, leg.since, leg.until)
+    and is_never_replaced(rules, effects, leg.carrier, leg.since + 1, leg.until)
 }
 
 // Each leg's giver carries the leg before it in time, which ends at that very contact.
@@ -79,6 +107,8 @@ fn arrival(
   } else {
     specks(rules, effects, since + 1, carrier) <= specks(rules, effects, since, carrier)
   }
+
+  claim (result?.amount else 0) == brought(rules, effects, since, carrier)
 
   giver: Thing? = match effects[since] {
     :source(thing) if thing == carrier => none
@@ -120,6 +150,7 @@ fn arrivals(
   var kept = 1.0  // The fraction of what's on the carrier at `at` that's still there at `until`.
   while at > 0 and history[at].on(carrier) > 0 {
     invariant at <= until and is_never_clean(rules, effects, carrier, at, until)
+    invariant is_never_replaced(rules, effects, carrier, at, until)
 
     invariant if legs.is_empty() {
       specks(rules, effects, until, carrier) <= specks(rules, effects, at, carrier)
@@ -133,7 +164,8 @@ fn arrivals(
 
     had = history[at].on(carrier)
     stayed = history[at + 1].on(carrier) - (arrived?.amount else 0)
-    if had > 0 { kept *= F64(stayed) / F64(had) }
+    if stayed == 0 { break }
+    kept *= F64(stayed) / F64(had)
     if not legs.is_empty() and fraction_of(had, kept) == 0 { break }
   }
 
