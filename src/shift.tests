@@ -1,4 +1,7 @@
+import ./floor { Station }
 import ./helpers { Errand, careful, hasty, nearly_careful, with_detours, work }
+import ./rules { Cleaner }
+import ./things { Kind }
 
 // The specks on each dish that should have had none.
 fn stray_specks(worked: Shift) -> List<Size> {
@@ -48,6 +51,39 @@ test "the log is in time order, and only sesame orders add sesame" (detours: Lis
   for entry in worked.log.filter(logged => logged.event is :made_with_sesame(_)) {
     expect worked.servings.any(
       serving => serving.time == entry.time and serving.order.recipe is :sesame
+    )
+  }
+}
+
+test "a step takes 1 second, a wipe 3, and a wash or a scrub 20" {
+  (station, command, seconds) = each(
+    (Station.prep, Command.wipe, 3),
+    (:prep, :scrub, 20),
+    (:sink, :work, 20),
+    (:linen, :work, 3),
+    (:sink, :go(:right), 1),
+  )
+  var worked = Shift.new(lesson.standard.service)
+  for step in helpers.way_to(worked.kitchen.spot, station) { _ = worked.act(step) }
+  started = worked.kitchen.clock
+  _ = worked.act(command)
+  expect worked.kitchen.clock - started == seconds
+}
+
+test "each rule that the instructor can write applies to something that can happen" {
+  effects = work(hasty).effects()
+    + work(careful + [(:washer, :wipe), (:washer, :scrub), (:red_stand, :work), (:sink, :work)])
+      .effects()
+  kind = each(Kind.all)
+  for other in Kind.all {
+    expect lesson.can_touch(kind, other) == effects.any(effect => {
+      effect is :touch(a, b) and [(a.kind(), b.kind()), (b.kind(), a.kind())].has((kind, other))
+    })
+  }
+
+  for cleaner in Cleaner.all {
+    expect lesson.can_clean(cleaner, kind) == effects.any(
+      effect => effect is :clean(thing, used) and used == cleaner and thing.kind() == kind
     )
   }
 }
