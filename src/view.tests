@@ -1,30 +1,6 @@
-// A Session runs the view with no terminal.
-import extra/tui { Frame }
 import ./helpers { Errand, careful, hasty, nearly_careful }
+import ./players { Player, after_shift, down, key_for, left, right }
 import ./rules { Percent }
-
-const left = "\x1b[D"
-const right = "\x1b[C"
-const down = "\x1b[B"
-
-type Player { app: App, session: ui.Session }
-
-fn Player.new(loaded: Lesson = lesson.standard) -> Player {
-  var player = Player { app: App.new(loaded), session: ui.Session.new((80, 24)) }
-  _ = player.press("")
-  player
-}
-
-fn Player.frame(edit self) -> Frame {
-  edit app = @app
-  @session.render((edit provider) => with ui.View = edit provider { app.show() })
-}
-
-// Returns the text on the screen after these keys.
-fn Player.press(edit self, keys: Str) -> Text {
-  @session.send_keys(keys, uses_alt: false)
-  @frame().text()
-}
 
 test "the briefing comes first, and can be read again without losing the shift" {
   var player = Player.new()
@@ -67,25 +43,6 @@ test "the shift waits while the terminal is too small" {
   _ = player.press("z")
   player.session.resize((80, 24))
   expect player.press("").contains("11:00:00")
-}
-
-table key_for(command: chores.Command) -> Str {
-  :go(:up)    => "w"
-  :go(:left)  => "a"
-  :go(:down)  => "s"
-  :go(:right) => "d"
-  :work       => " "
-  :wipe       => "c"
-  :scrub      => "x"
-  :wait       => "z"
-}
-
-fn after_shift(round: [Errand], loaded: Lesson = lesson.standard) -> Player {
-  var player = Player.new(loaded)
-  _ = player.press(
-    "\r" + helpers.commands_for(round, loaded.service).map(command => key_for(command)).join("")
-  )
-  player
 }
 
 test "until it's over, a shift looks the same with sesame as without" {
@@ -145,24 +102,6 @@ test "a careful shift is praised, and an empty one isn't" {
   expect player.press("").contains("Every sesame-free dish that went out was clean.")
   expect player.press("ny").contains("10:00 left")
   expect player.press("fy").contains("there's no plate to judge")
-}
-
-fn Player.watch(edit self, time: Duration) -> Text {
-  for _ in 0..time.ms() / 100 {
-    @session.advance(100ms)
-    _ = @frame()
-  }
-
-  @frame().text()
-}
-
-fn Player.text_in(edit self, style: tui.Style) -> Text {
-  @frame()
-    .runs()
-    .flat_map(row => row)
-    .filter(part => part.style == style)
-    .map(part => part.text)
-    .join("|")
 }
 
 test "the whole shift plays back with the sesame in color" {

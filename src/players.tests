@@ -1,0 +1,67 @@
+// Plays the whole trainer by its keys, for the tests. A Session runs the view with no terminal.
+import extra/term_ui as ui
+import extra/tui { Frame }
+import ./chores
+import ./helpers { Errand }
+import ./lesson { Lesson }
+import ./view { App }
+
+pub const left = "\x1b[D"
+pub const right = "\x1b[C"
+pub const down = "\x1b[B"
+
+pub type Player { app: App, pub session: ui.Session }
+
+pub fn Player.new(loaded: Lesson = lesson.standard) -> Player {
+  var player = Player { app: App.new(loaded), session: ui.Session.new((80, 24)) }
+  _ = player.press("")
+  player
+}
+
+pub fn Player.frame(edit self) -> Frame {
+  edit app = @app
+  @session.render((edit provider) => with ui.View = edit provider { app.show() })
+}
+
+// Returns the text on the screen after these keys.
+pub fn Player.press(edit self, keys: Str) -> Text {
+  @session.send_keys(keys, uses_alt: false)
+  @frame().text()
+}
+
+pub table key_for(command: chores.Command) -> Str {
+  :go(:up)    => "w"
+  :go(:left)  => "a"
+  :go(:down)  => "s"
+  :go(:right) => "d"
+  :work       => " "
+  :wipe       => "c"
+  :scrub      => "x"
+  :wait       => "z"
+}
+
+pub fn after_shift(round: [Errand], loaded: Lesson = lesson.standard) -> Player {
+  var player = Player.new(loaded)
+  _ = player.press(
+    "\r" + helpers.commands_for(round, loaded.service).map(command => key_for(command)).join("")
+  )
+  player
+}
+
+pub fn Player.watch(edit self, time: Duration) -> Text {
+  for _ in 0..time.ms() / 100 {
+    @session.advance(100ms)
+    _ = @frame()
+  }
+
+  @frame().text()
+}
+
+pub fn Player.text_in(edit self, style: tui.Style) -> Text {
+  @frame()
+    .runs()
+    .flat_map(row => row)
+    .filter(part => part.style == style)
+    .map(part => part.text)
+    .join("|")
+}
