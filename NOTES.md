@@ -28,6 +28,8 @@
   thing, the route follows the one with the most sesame left.
 - A fix is replayed with every other contact as it was, so the time that it takes and the walk to
   it are left out. It's promised to help that plate only.
+- A fix is placed by its time and by your next chore, or for a counter, by the cook's next dish if
+  that comes first.
 - The search for fixes is bounded. It may miss one, or a shorter one, and says if it found none.
 - A rules file is refused, with its line, for a repeated rule or one that could never apply here.
   A shift lasts 1 to 480 minutes, orders are 1 to 3,600 seconds apart, and a source leaves at most

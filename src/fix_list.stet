@@ -70,6 +70,11 @@ pub fn FixList.show(edit self, log: [Entry]) {
 fn advice(fix: Fix, log: [Entry]) -> Text {
   remedy = words.remedy(fix.remedy)
   for entry in log[fix.before..] {
+    // The cook uses the counters too, so by her next chore it may be too late to scrub one.
+    if fix.remedy is :scrub(:counter(_)) and entry.event is :slid_over_pass(plate) {
+      return "{remedy} before the cook served {words.name(plate)}"
+    }
+
     if entry.event is not :gripped_cloth and words.your_deed(entry.event) is some(deed) {
       return "{remedy} before you {deed}"
     }

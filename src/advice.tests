@@ -1,0 +1,138 @@
+// Takes the screen at its word: reads each suggestion off it, does just what it says, and sees
+// whether the plate stays clean.
+import ./helpers { Errand, hasty, nearly_careful, with_detours, work }
+import ./lesson
+import ./players { after_shift, down }
+import ./sesame { Effect }
+import ./shift { Entry, Serving, Shift }
+import ./words
+
+// What a helper would take the words to mean.
+fn meaning(advice: Str) -> List<Effect> {
+  match advice {
+    "wash your hands" => [:clean(:hands, :soap)]
+    "change your cloth" => [:fresh_cloth]
+    "wash hands and red tray" => [:clean(:hands, :soap), :clean(:tray(:red), :soap)]
+    "wash hands and blue tray" => [:clean(:hands, :soap), :clean(:tray(:blue), :soap)]
+    "scrub the prep counter" => [:clean(:counter(:prep), :soap)]
+    "scrub the pass counter" => [:clean(:counter(:pass), :soap)]
+    "scrub the storeroom door" => [:clean(:handle(:storeroom), :soap)]
+    "scrub the dining room door" => [:clean(:handle(:dining_room), :soap)]
+    "scrub the washer handle" => [:clean(:handle(:washer), :soap)]
+    else => panic("she can't follow '{advice}'")
+  }
+}
+
+// A row such as "11:00:55 wash your hands before you picked up pan 1".
+data Row { clock: Text, advice: Text, landmark: Text }
+
+fn read_suggestions(screen: Str) -> List<List<Row>> {
+  var suggestions = List<List<Row>>()
+  for line in screen.lines() {
+    (lead, some(row)) = line.trim().cut(' ') else continue
+    if lead == "{suggestions.size + 1}." { suggestions.push([]) } else if lead != "+" { continue }
+    (clock, some(told)) = row.cut(' ') else panic("no advice in '{line}'")
+    (advice, some(landmark)) = told.cut_text(" before ") else panic("no landmark in '{line}'")
+    suggestions[suggestions.size - 1].push(Row { clock, advice, landmark })
+  }
+
+  suggestions
+}
+
+// The first place in the log where she could act, at the row's time.
+fn Row.earliest(self, worked: Shift) -> Size {
+  worked.scenes.first_where(scene => words.clock(scene.kitchen.clock) == @clock)?.count
+    else panic("she was busy at {@clock}")
+}
+
+fn Row.names(self, entry: Entry) -> Bool {
+  if entry.event is :slid_over_pass(plate) {
+    return @landmark == "the cook served {words.name(plate)}"
+  }
+
+  words.event(entry.event).lower_ascii() == "{@landmark}."
+}
+
+// The last place, if she puts it off until just before what the row names.
+fn Row.latest(self, worked: Shift) -> Size {
+  start = @earliest(worked)
+  wait = worked.log[start..].find_where(entry => @names(entry)) else panic("{@landmark}? Never.")
+
+  // A wipe begins when she grips the cloth.
+  if worked.log[start + wait].event is :wiped(_) { start + wait - 1 } else { start + wait }
+}
+
+fn specks_after(worked: Shift, serving: Serving, rows: [Row], place: fn(Row) -> Size) -> Size {
+  var effects = List<Effect>()
+  places = rows.map(row => place(row))
+  for index, effect in worked.effects()[..serving.count] {
+    for i, row in rows {
+      if places[i] == index { effects += meaning(row.advice) }
+    }
+
+    effects.push(effect)
+  }
+
+  sesame.replay(lesson.standard.rules, effects).on(serving.plate)
+}
+
+// Returns all the advice that was given.
+fn follow_all_advice(round: [Errand], plates: Size) -> List<Row> {
+  worked = work(round)
+  var player = after_shift(round), followed = List<Row>()
+  player.session.resize((120, 70))  // So that no row is wrapped, or scrolled out of sight.
+  _ = player.press("\x1b[H")
+  for serving in worked.servings.first_items(plates) {
+    is_affected =
+      serving.order.recipe is not :sesame and specks_after(worked, serving, [], _ => 0) > 0
+    suggestions = read_suggestions(player.press("\r"))
+    expect suggestions.is_empty() != is_affected
+    for number, rows in suggestions {
+      expect specks_after(worked, serving, rows, row => row.earliest(worked)) == 0
+      expect specks_after(worked, serving, rows, row => row.latest(worked)) == 0
+      followed += rows
+
+      screen = player.press("")
+      expect screen.contains("FIX {number + 1} OF {suggestions.size}")
+      expect screen.contains(
+        if rows.size == 1 { "this one change" } else { "these {rows.size} changes" }
+      )
+      _ = player.press(down.repeat(rows.size))
+    }
+
+    if is_affected { _ = player.press("\x1b") }
+    _ = player.press(down)
+  }
+
+  followed
+}
+
+test "doing what the screen says keeps each plate clean" {
+  expect follow_all_advice(each(hasty, nearly_careful), plates: 12).size > 12
+}
+
+test "doing what the screen says works on any round" (detours: List<(u8, Errand)>) {
+  set_time_limit(120s)
+  _ = follow_all_advice(with_detours(detours), plates: 4)
+}
+
+test "a counter has to be scrubbed before the cook uses it, and not before her next chore" {
+  var player = after_shift(hasty)
+  expect player.press("\r")
+    .contains("1. 11:01:09 scrub the pass counter before the cook served plate 6")
+}
+
+test "on the smallest screen, she can scroll to each change of a long suggestion" {
+  var player = after_shift(hasty)
+  var seen = player.press(down.repeat(4) + "\r")
+  for _ in 0..8 { seen += player.press(down) }
+  for row in [
+    "2. 11:01:06 change your cloth",
+    "+ 11:01:06 wash your hands",
+    "+ 11:01:36 wash hands and red tray",
+    "+ 11:03:24 change your cloth",
+    "+ 11:03:24 wash your hands",
+  ] {
+    expect seen.contains(row)
+  }
+}
