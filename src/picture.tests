@@ -1,3 +1,6 @@
+import ./rules { Rules }
+import ./things { Handle }
+
 fn drawn(picture: Picture) -> Frame {
   var frame = Frame.new((columns, rows))
   picture.draw(edit frame)
@@ -25,4 +28,22 @@ test "a tray that she holds isn't on its stand" {
   kitchen = Kitchen { tray: :blue }
   text = drawn(Picture { kitchen }).text()
   expect text.count("[tray]") == 1 and text.contains("[@]") and text.contains("blue tray")
+}
+
+fn colored_runs(picture: Picture, specks: Size) -> Size {
+  drawn(picture).runs().flat_map(row => row).count(part => part.style == palette.heat(specks))
+}
+
+test "one speck colors whatever it's on, and more change the color" {
+  kitchen = Kitchen { tray: each(none, some(Tray.red)) }
+  thing = each(
+    [Thing.hands, :cloth, :tray(:red), :tray(:blue), :counter(:prep), :counter(:pass)]
+      + Handle.all.map(handle => Thing.handle(handle))
+      + kitchen.dishes.map(dish => dish.thing)
+  )
+  amounts = [1, 10, 100, 1000]
+  specks = each(amounts)
+  rules = Rules { doses: Map.of_pairs([(thing.kind(), specks)]) }
+  picture = Picture { kitchen, levels: sesame.replay(rules, [:source(thing)]) }
+  expect amounts.filter(amount => colored_runs(picture, amount) > 0) == [specks]
 }

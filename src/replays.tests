@@ -1,0 +1,95 @@
+// Checks the rewind and the films against what the review worked out.
+import ./helpers { hasty, nearly_careful, work }
+import ./lesson
+import ./palette
+import ./players { after_shift, down, left, right }
+import ./review { Review }
+import ./sesame
+import ./words
+
+// The rows of the panel beside the kitchen, with single spaces.
+fn side_panel(screen: Str) -> List<Text> {
+  screen.lines()[1..17].map(line => {
+    var beside = ""
+    for c in line.char_list().last_items(max(line.char_count() - 55, 0)) { beside.push_char(c) }
+    beside.words().list().join(" ")
+  })
+}
+
+test "the rewind tells each contact of each route, with its time and its specks" {
+  round = each(hasty, nearly_careful)
+  review = Review.new(lesson.standard.rules, work(round))
+  row = each(2, 11)
+  routes = review.investigate(review.shift.servings[row]).routes
+  expect routes.size > 1
+
+  var player = after_shift(round)
+  _ = player.press("\x1b[H" + down.repeat(row) + "\r")
+  for number, route in routes {
+    for depth, leg in route {
+      // A route opens as the dish goes out, so it's already at a contact that the cook made then.
+      entry = review.shift.log[leg.since]
+      is_showing = depth == 0 and entry.time == review.shift.servings[row].time
+      screen = player.press(if is_showing { "" } else { left })
+      time = words.clock(entry.time)
+      expect screen.contains("REWIND  {time}") and screen.contains(words.event(entry.event))
+      expect screen.contains(
+        if leg.giver is some(giver) {
+          percent = lesson.standard.rules.transfer(giver, leg.carrier)
+          "{words.specks(leg.amount)} ({percent}%) passed from {words.name(giver)} to {words.name(leg.carrier)}."
+        } else {
+          "That left {words.specks(leg.amount)}. This is the source."
+        }
+      )
+
+      panel = side_panel(screen).filter(line => not line.starts_with("✂")).join("\n")
+      mark = if leg.giver is none { "*" } else { "↑" }
+      expect panel.starts_with("ROUTE {number + 1} OF {routes.size}")
+      expect panel.contains("{words.label(leg.carrier)}\n{mark} {time} +{leg.amount.with_commas()}")
+    }
+
+    _ = player.press("r")
+  }
+}
+
+test "at a contact, the rewind shows the kitchen just after it" {
+  // Her hands give all that they have to the first thing that they touch.
+  text = lesson.standard_text.replace("hands   -> plate    10%", "hands -> plate 100%")
+  var player = after_shift(nearly_careful, lesson.parse(text))
+  expect player.press("\r{left}").contains("(100%) passed from your hands to plate 1.")
+  expect [1, 10, 100, 1000].all(specks => not player.text_in(palette.heat(specks)).contains("@"))
+}
+
+test "the film of the shift counts the specks on the things that have the most" {
+  worked = work(hasty)
+  var player = after_shift(hasty)
+  _ = player.press("v")
+  for skips in 1..40 {
+    scene = worked.scenes[5 * skips]
+    levels = sesame.replay(lesson.standard.rules, worked.effects()[..scene.count])
+    heaviest = levels.carriers().sorted_by(thing => -levels.on(thing)).first_items(14)
+    screen = player.press(right)
+    expect screen.contains("THE WHOLE SHIFT  {words.clock(scene.kitchen.clock)}")
+    expect side_panel(screen)[1..=heaviest.size]
+      == heaviest.map(thing => "{words.label(thing)} {levels.on(thing).with_commas()}")
+  }
+}
+
+test "the film of a suggestion makes each of its changes in its turn, and ends clean" {
+  review = Review.new(lesson.standard.rules, work(hasty))
+  [first, changes] = review.investigate(review.shift.servings[5]).suggestions else panic("two ways")
+  expect changes.size == 5
+
+  var player = after_shift(hasty)
+  var screen = player.press(down.repeat(4) + "\r" + down.repeat(first.size) + "\r")
+  for _ in 0..60 {
+    now = screen.lines()[0].words().last() else panic("the title has a clock")
+    made = changes.filter(fix => words.clock(fix.time) < now)
+    expect screen.lines().filter(line => line.contains("This time")).map(line => "{line.trim()}")
+      == made.last_items(3)
+        .map(fix => "{words.clock(fix.time)} This time, you {words.remedy(fix.remedy)}.")
+    screen = player.press(right)
+  }
+
+  expect screen.contains("Now plate 4 goes out with 0 specks, in place of 514.")
+}
