@@ -4,3 +4,8 @@ stet 55 sha384:26ddffcae810c9e652173bd82c143449b901fbec22662ef3d37be99e9c436ea6b
 limits src/main.stet
   may read $--rules
   may run nothing
+
+  // The sesame stays hidden during the shift, since only the review can work out where it is.
+  only src/review, src/chains, src/fixes, src/film, src/rewind may use src/sesame.replay, src/sesame.history
+  only src/review, src/fixes may use src/chains.trace_back, src/chains.heaviest
+  only src/view may use src/review.Review.new

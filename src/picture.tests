@@ -47,3 +47,18 @@ test "one speck colors whatever it's on, and more change the color" {
   picture = Picture { kitchen, levels: sesame.replay(rules, [:source(thing)]) }
   expect amounts.filter(amount => colored_runs(picture, amount) > 0) == [specks]
 }
+
+test "a dish that was left with sesame looks like any other" {
+  (tainted, other) = each((Thing.pan(2), Thing.pan(1)), (:plate(3), :plate(1)))
+  kitchen = Kitchen {}
+  var swapped = copy kitchen
+  for edit dish in swapped.dishes {
+    if dish.thing == tainted {
+      dish.thing = other
+    } else if dish.thing == other {
+      dish.thing = tainted
+    }
+  }
+
+  expect drawn(Picture { kitchen }).runs() == drawn(Picture { kitchen: swapped }).runs()
+}

@@ -1,6 +1,6 @@
 import ./helpers { Errand, careful, hasty, nearly_careful }
 import ./players { Player, after_shift, down, key_for, left, right }
-import ./rules { Percent }
+import ./rules { Percent, Rules }
 
 test "the briefing comes first, and can be read again without losing the shift" {
   var player = Player.new()
@@ -57,6 +57,25 @@ test "until it's over, a shift looks the same with sesame as without" {
 
   expect with_sesame.press(key).contains("Sesame reached 8 of 8 dishes")
   expect without.press(key).contains("Every sesame-free dish that went out was clean.")
+}
+
+test "no keys show the sesame during the shift" (choices: List<u8>) {
+  var with_sesame = Player.new()
+  var without = Player.new(Lesson { ..lesson.standard, rules: Rules {} })
+  keys = ["w", "a", "s", "d", " ", "c", "x", "v", "r", "n", "?", "\r", "\x1b", left, down]
+
+  // She starts with sesame on her hands, and has too few keys to reach the end of the shift.
+  for key in ["\r", "waaa "] + choices.first_items(25).map(choice => keys[choice % keys.size]) {
+    expect with_sesame.press(key) == without.press(key)
+    expect with_sesame.frame().runs() == without.frame().runs()
+    expect not with_sesame.frame().runs().any(row => row.any(part => part.style.reverse))
+  }
+}
+
+test "the arrows walk as w, a, s and d do" {
+  (arrow, letter) = each(("\x1b[A", "w"), (left, "a"), (down, "s"), (right, "d"))
+  var by_arrow = Player.new(), by_letter = Player.new()
+  expect by_arrow.press("\r{arrow}") == by_letter.press("\r{letter}")
 }
 
 test "the list shows which dishes were affected" {
