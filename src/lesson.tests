@@ -65,3 +65,34 @@ test "a shift needs its length, its pace and an order" {
   expect refusal(shortest.replace("orders", "#")).contains("'orders every 50 seconds'")
   expect refusal(shortest.replace("order ", "#")).contains("'order plain Tomato soup'")
 }
+
+type Line = source(Kind, Dose) | touch(Kind, Kind, Percent) | clean(Kind, Cleaner, Percent)
+
+test "a file has just the rules on its lines, and any other line is refused" (lines: List<Line>) {
+  var text: Text = shortest, model = Rules {}
+  for line in lines {
+    var next = model
+    (written, can_apply) = match line {
+      :source(kind, specks) => {
+        _ = next.doses.get_or_insert(kind, specks)
+        ("source {kind.name} {specks}", kind is :pan | :plate | :counter)
+      }
+      :touch(giver, taker, percent) => {
+        _ = next.transfers.get_or_insert((giver, taker), percent)
+        ("touch {giver.name} -> {taker.name} {percent}%", can_touch(giver, taker))
+      }
+      :clean(kind, cleaner, percent) => {
+        _ = next.removals.get_or_insert((cleaner, kind), percent)
+        ("clean {kind.name} with {cleaner.name} {percent}%", can_clean(cleaner, kind))
+      }
+    }
+
+    if can_apply and next != model {
+      text += "{written}\n"
+      model = next
+      expect parse(text).rules == model
+    } else {
+      expect refusal(text + written).starts_with("{text.count("\n") + 1}: ")
+    }
+  }
+}

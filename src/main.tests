@@ -50,6 +50,16 @@ test "printed rules can be edited and loaded" {
   expect main() == 0 and Stdout.out.contains("Halva")
 }
 
+test "the loaded rules decide where the sesame goes" {
+  run_as_written()
+  io.save("mine.rules", lesson.standard_text.replace("20000", "76543"))
+  Env.arguments = ["--rules", "mine.rules"]
+  Stdin.after(1s, "\rfy")
+  Stdin.after(2s, "v")
+  Stdin.after(3s, "qy")
+  expect main() == 0 and Stdout.out.contains("76,543")
+}
+
 test "rules that are missing or wrong stop it before it takes the screen" {
   run_as_written()
   Env.arguments = ["--rules", "mine.rules"]

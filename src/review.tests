@@ -1,5 +1,8 @@
-import ./helpers { Errand, hasty, nearly_careful, with_detours, work }
+import ./floor
+import ./helpers { Errand, careful, hasty, nearly_careful, with_detours, work }
+import ./kitchen { Kitchen }
 import ./lesson
+import ./things { Tray }
 
 fn findings_for(round: [Errand], rules_text: Str = lesson.standard_text) -> List<Findings> {
   review = Review.new(lesson.parse(rules_text).rules, work(round))
@@ -50,4 +53,22 @@ test "one cloth for both counters calls for a new cloth, and clean hands to hold
   expect first.routes[0].map(leg => leg.carrier)[1..] == [:counter(:pass), :cloth, :counter(:prep)]
   expect first.suggestions.map(suggestion => suggestion.map(fix => fix.remedy))
     == [[:scrub(:counter(:pass))], [:change_cloth, :wash_hands]]
+}
+
+test "with the built-in rules, a careful shift has nothing to answer for" {
+  review = Review.new(lesson.standard.rules, work(careful))
+  expect review.outcomes.map(outcome => outcome.amount > 0)
+    == review.outcomes.map(outcome => outcome.serving.order.recipe is :sesame)
+  expect review.outcomes.size == 11 and review.shift.orders_waiting() == 1
+}
+
+test "every remedy that she could really use is open to the search" {
+  chances = Review.new(lesson.standard.rules, work(careful)).chances()
+  kitchen = Kitchen { tray: each(none, some(Tray.red), some(Tray.blue)) }
+  for spot in floor.spots {
+    for command in [chores.Command.work, :scrub] {
+      chore = chores.choose(Kitchen { ..kitchen, spot }, command) catch _ { continue }
+      if chore is :remedy(remedy) { expect chances.any(fix => fix.remedy == remedy) }
+    }
+  }
 }

@@ -116,6 +116,15 @@ test "a single speck is listed, and has a route and a fix" {
   expect player.press("").contains("the plate stays clean")
 }
 
+test "a second shift has the same rules as the first, and none of its sesame" {
+  loaded = lesson.parse(one_speck_rules)
+  var player = after_shift(hasty, loaded)
+  first = player.press("")
+  expect player.press("ny").contains("2:00 left")
+  keys = helpers.commands_for(hasty, loaded.service).map(command => key_for(command))
+  expect player.press(keys.join("")) == first
+}
+
 test "a careful shift is praised, and an empty one isn't" {
   var player = after_shift(careful)
   expect player.press("").contains("Every sesame-free dish that went out was clean.")
