@@ -43,3 +43,10 @@ test "a wash that the rules make too weak isn't suggested" {
 }
 
 test "a clean plate needs no fix" { expect suggested(dirty_cloth, everyday).is_empty() }
+
+test "a fix breaks a leg only after the sesame arrives, and before it's passed on" {
+  leg = Leg { carrier: :hands, giver: :pan(1), amount: 9, remaining: 9, since: 2, until: 4 }
+  breaks = [2, 3, 4, 5].map(before => Fix { remedy: :wash_hands, before, time: 0 }.interrupts(leg))
+  expect breaks == [false, true, true, false]
+  expect not Fix { remedy: :change_cloth, before: 3, time: 0 }.interrupts(leg)
+}

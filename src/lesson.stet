@@ -13,7 +13,11 @@ pub data Service { minutes: Minutes, order_interval: Interval, menu: Menu }
 pub fn Service.seconds(self) -> Size { @minutes * 60 }
 
 // Orders are numbered from 0, and the first is waiting when the shift begins.
-pub fn Service.order(self, number: Size) -> read Order { @menu[number % @menu.size] }
+pub fn Service.order(self, number: Size) -> read Order {
+  claim if number < @menu.size { result == @menu[number] }
+
+  @menu[number % @menu.size]
+}
 
 pub fn Service.order_time(self, number: Size) -> Size { number * @order_interval }
 

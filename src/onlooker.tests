@@ -92,7 +92,8 @@ fn watched(before: Shift, command: Command) -> Shift {
     + done_around_her(before.kitchen, after.kitchen, before.service)
   expect after.log[before.log.size..].map(entry => entry.event.effect()) == seen
 
-  // A dish looks clean again only by going through the washer.
+  // A dish looks clean again, or reaches the CLEAN side, only by going through the washer.
+  expect after.kitchen.dishes_in(:at(:clean_side)).all(dish => not dish.is_dirty)
   for i, dish in before.kitchen.dishes {
     is_now_clean = dish.is_dirty and not after.kitchen.dishes[i].is_dirty
     expect not is_now_clean or seen.has(:clean(dish.thing, :washer))
@@ -119,8 +120,8 @@ fn watch_shift(round: [Errand], others: [Command]) {
 const two_loads: List<Errand> = [
   (:stove, :work),
   (:dirty_side, :work),
-  (:washer, :work),
   (:stove, :work),
+  (:washer, :work),
   (:dirty_side, :work),
   (:linen, :work),
   (:sink, :work),
@@ -136,4 +137,12 @@ test "the record has all that an onlooker sees, and nothing else" {
 
 test "the record agrees with an onlooker on any round" (detours: List<(u8, Errand)>) {
   watch_shift(with_detours(detours), [])
+}
+
+test "dishes that wait on the DIRTY side aren't washed with the load" {
+  worked = helpers.work(two_loads)
+  stop = worked.scenes.first_where(scene => scene.kitchen.washer is :finished) else panic("it ran")
+  expect stop.kitchen.dishes_in(:at(:dirty_side)).map(dish => dish.thing) == [:pan(3), :pan(4)]
+  expect worked.effects()[..stop.count].filter(effect => effect is :clean(_, :washer))
+    == [:clean(:pan(1), :washer), :clean(:pan(2), :washer)]
 }

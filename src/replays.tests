@@ -91,5 +91,6 @@ test "the film of a suggestion makes each of its changes in its turn, and ends c
     screen = player.press(right)
   }
 
+  expect screen.contains("WITH THE FIX  11:04:30")
   expect screen.contains("Now plate 4 goes out with 0 specks, in place of 514.")
 }

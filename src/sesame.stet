@@ -48,7 +48,11 @@ pub type Levels { by_thing: Map<Thing, Size> = Map() }
 
 pub fn Levels.new() -> Levels { Levels {} }
 
-pub fn Levels.carriers(self) -> List<Thing> { @by_thing.keys().filter(thing => @on(thing) > 0) }
+pub fn Levels.carriers(self) -> List<Thing> {
+  claim every thing: Thing { result.has(thing) == (@on(thing) > 0) }
+
+  @by_thing.keys().filter(thing => @on(thing) > 0)
+}
 
 pub fn Levels.on(self, thing: Thing) -> Size { @by_thing.get(thing) else 0 }
 

@@ -74,6 +74,7 @@ pub fn Shift.act(edit self, command: Command) -> Chore {
 
   claim if fails { identical(self, old self) }
   claim (old @log).is_prefix_of(@log)
+  claim if succeeds and result is :remedy(remedy) { chores.is_free_for(old @kitchen, remedy) }
 
   // Apart from the washer, nothing cleans but the chore that she chose.
   claim if succeeds {
