@@ -1,6 +1,7 @@
 // Takes the screen at its word: reads each suggestion off it, does just what it says, and sees
 // whether the plate stays clean.
-import ./helpers { Errand, hasty, nearly_careful, with_detours, work }
+import ./floor { Spot }
+import ./helpers { Errand, hasty, nearly_careful, way_until, with_detours, work }
 import ./lesson
 import ./players { after_shift, down }
 import ./sesame { Effect }
@@ -51,6 +52,15 @@ fn Row.names(self, entry: Entry) -> Bool {
   }
 
   words.event(entry.event).lower_ascii() == "{@landmark}."
+}
+
+// Whether she can do what the row says from this spot.
+fn Row.is_done_at(self, spot: Spot) -> Bool {
+  match meaning(@advice)[0] {
+    :clean(:hands, _) => spot.within_reach() == some(:station(:sink))
+    :clean(surface, _) => spot.within_reach()?.surface() == some(surface)
+    else => spot.within_reach() == some(:station(:linen))
+  }
 }
 
 // The last place, if she puts it off until just before what the row names.
@@ -114,6 +124,41 @@ test "doing what the screen says keeps each plate clean" {
 test "doing what the screen says works on any round" (detours: List<(u8, Errand)>) {
   set_time_limit(120s)
   _ = follow_all_advice(with_detours(detours), plates: 4)
+}
+
+// Walks to the place for it, does it, and walks back, all by the keys.
+fn Row.carry_out(self, edit worked: Shift) {
+  start = worked.kitchen.spot
+  for step in way_until(start, spot => @is_done_at(spot)) { _ = worked.act(step) }
+  _ = worked.act(if @advice.starts_with("scrub") { :scrub } else { :work })
+  for step in way_until(worked.kitchen.spot, spot => spot == start) { _ = worked.act(step) }
+}
+
+// For each suggestion about this dish, she works the shift again with the same keys, and breaks off
+// to do as it says. Returns the specks that the dish then has.
+fn specks_on_second_tries(round: [Errand], dish: Size) -> List<Size> {
+  var player = after_shift(round), amounts = List<Size>()
+  player.session.resize((120, 70))
+  scenes = work(round).scenes
+  for rows in read_suggestions(player.press("\x1b[H" + down.repeat(dish) + "\r")) {
+    var again = Shift.new(lesson.standard.service)
+    for index, command in helpers.commands_for(round) {
+      if again.servings.size > dish { break }
+      for row in rows {
+        if row.clock == words.clock(scenes[index].kitchen.clock) { row.carry_out(edit again) }
+      }
+
+      _ = again.act(command) catch _ { continue }
+    }
+
+    amounts.push(specks_after(again, again.servings[dish], [], _ => 0))
+  }
+
+  amounts
+}
+
+test "a fresh cloth still helps when she has to open the storeroom door to fetch it" {
+  expect specks_on_second_tries(hasty, dish: 2) == [0, 0]
 }
 
 test "a counter has to be scrubbed before the cook uses it, and not before her next chore" {

@@ -64,10 +64,14 @@ pub const careful: List<Errand> = [
 
 // The shortest walk to a spot beside the station.
 pub fn way_to(start: Spot, station: Station) -> List<Command> {
+  way_until(start, spot => spot.within_reach() == some(:station(station)))
+}
+
+pub fn way_until(start: Spot, is_there: fn(Spot) -> Bool) -> List<Command> {
   var queue = Deque<(Spot, List<Command>)>(), seen = Set.of([start])
   queue.push_back((start, []))
   while queue.pop_front() is some((spot, way)) {
-    if spot.within_reach() == some(:station(station)) { return way }
+    if is_there(spot) { return way }
     for direction in Direction.all {
       next = spot.toward(direction)
       if seen.has(next) or next.tile() is :wall | :station(_) { continue }
@@ -76,7 +80,7 @@ pub fn way_to(start: Spot, station: Station) -> List<Command> {
     }
   }
 
-  panic("there's no way to {station}")
+  panic("there's no way there from {start}")
 }
 
 // Repeats a round of errands until the shift is over, and returns the commands that worked.
