@@ -1,11 +1,14 @@
 // Takes the screen at its word: reads each suggestion off it, does just what it says, and sees
 // whether the plate stays clean.
+import ./chores
+import ./events { Event }
 import ./floor { Spot }
 import ./helpers { Errand, hasty, nearly_careful, way_until, with_detours, work }
+import ./kitchen { Kitchen }
 import ./lesson
 import ./players { after_shift, down }
 import ./sesame { Effect }
-import ./shift { Entry, Serving, Shift }
+import ./shift { Scene, Serving, Shift }
 import ./words
 
 // What a helper would take the words to mean.
@@ -40,18 +43,18 @@ fn read_suggestions(screen: Str) -> List<List<Row>> {
   suggestions
 }
 
-// The first place in the log where she could act, at the row's time.
-fn Row.earliest(self, worked: Shift) -> Size {
-  worked.scenes.first_where(scene => words.clock(scene.kitchen.clock) == @clock)?.count
+fn Row.scene(self, worked: Shift) -> Frozen<Scene> {
+  worked.scenes.first_where(scene => words.clock(scene.kitchen.clock) == @clock)
     else panic("she was busy at {@clock}")
 }
 
-fn Row.names(self, entry: Entry) -> Bool {
-  if entry.event is :slid_over_pass(plate) {
-    return @landmark == "the cook served {words.name(plate)}"
-  }
+// The first place in the log where she could act, at the row's time.
+fn Row.earliest(self, worked: Shift) -> Size { @scene(worked).count }
 
-  words.event(entry.event).lower_ascii() == "{@landmark}."
+fn Row.names(self, event: Event) -> Bool {
+  if event is :slid_over_pass(plate) { return @landmark == "the cook served {words.name(plate)}" }
+
+  words.event(event).lower_ascii() == "{@landmark}."
 }
 
 // Whether she can do what the row says from this spot.
@@ -63,10 +66,33 @@ fn Row.is_done_at(self, spot: Spot) -> Bool {
   }
 }
 
+// Takes her there by the keys, and returns what happens on the way.
+fn walk(edit kitchen: Kitchen, is_there: fn(Spot) -> Bool) -> List<Event> {
+  var happened = List<Event>()
+  for step in way_until(kitchen.spot, is_there) {
+    happened += chores.perform(edit kitchen, chores.choose(kitchen, step))
+  }
+
+  happened
+}
+
+// All that she touches and cleans, from where she stands at the row's time until she's back there.
+fn Row.effects(self, worked: Shift) -> List<Effect> {
+  var kitchen = copy @scene(worked).kitchen
+  start = kitchen.spot
+  there = walk(edit kitchen, spot => @is_done_at(spot))
+  back = walk(edit kitchen, spot => spot == start)
+
+  // She can't be asked to do it before she opens a door that's in her way.
+  expect not there.any(event => @names(event))
+  there.map(event => event.effect()) + meaning(@advice) + back.map(event => event.effect())
+}
+
 // The last place, if she puts it off until just before what the row names.
 fn Row.latest(self, worked: Shift) -> Size {
   start = @earliest(worked)
-  wait = worked.log[start..].find_where(entry => @names(entry)) else panic("{@landmark}? Never.")
+  wait =
+    worked.log[start..].find_where(entry => @names(entry.event)) else panic("{@landmark}? Never.")
 
   // A wipe begins when she grips the cloth.
   if worked.log[start + wait].event is :wiped(_) { start + wait - 1 } else { start + wait }
@@ -77,7 +103,7 @@ fn specks_after(worked: Shift, serving: Serving, rows: [Row], place: fn(Row) -> 
   places = rows.map(row => place(row))
   for index, effect in worked.effects()[..serving.count] {
     for i, row in rows {
-      if places[i] == index { effects += meaning(row.advice) }
+      if places[i] == index { effects += row.effects(worked) }
     }
 
     effects.push(effect)
