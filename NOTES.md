@@ -26,8 +26,10 @@
 - A plate has a route for each contact that brought it sesame since it was last clean, apart from
   old ones of which less than half a speck is left. Further back, where several contacts fed one
   thing, the route follows the one with the most sesame left.
-- A fix is replayed with every other contact as it was, so the time that it takes and the walk to
-  it are left out. It's promised to help that plate only.
+- A fix is replayed with every other contact as it was, so the time that it takes is left out. It's
+  promised to help that plate only.
+- Fetching a cloth is replayed with the storeroom door pulled on the way in and on the way out, and
+  after any washing that's suggested for the same moment. No other fix takes you through a door.
 - A fix is placed by its time and by your next chore, or for a counter, by the cook's next dish if
   that comes first.
 - The search for fixes is bounded. It may miss one, or a shorter one, and says if it found none.

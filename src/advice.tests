@@ -198,11 +198,11 @@ test "on the smallest screen, she can scroll to each change of a long suggestion
   var seen = player.press(down.repeat(4) + "\r")
   for _ in 0..8 { seen += player.press(down) }
   for row in [
-    "2. 11:01:06 change your cloth",
-    "+ 11:01:06 wash your hands",
+    "2. 11:01:06 wash your hands",
+    "+ 11:01:06 change your cloth",
     "+ 11:01:36 wash hands and red tray",
-    "+ 11:03:24 change your cloth",
     "+ 11:03:24 wash your hands",
+    "+ 11:03:24 change your cloth",
   ] {
     expect seen.contains(row)
   }

@@ -52,7 +52,7 @@ pub fn FixList.show(edit self, log: [Entry]) {
   )
 
   size = @suggestions[chosen].size
-  changes: Text = if size == 1 { "this one change" } else { "these {size} changes together" }
+  changes: Text = if size == 1 { "this one change" } else { "these {size} changes in order" }
   ui.label(
     "FIX {chosen + 1} OF {@suggestions.size}  Replayed with {changes}, the plate stays clean.",
     style: palette.good,

@@ -1,13 +1,14 @@
 // Looks for washes and cloth changes that would have kept a plate clean. The search only proposes
 // them, and a replay decides.
 import ./chains { Chain, Leg }
-import ./events { Remedy }
+import ./events { Event, Remedy }
 import ./rules { Rules }
 import ./sesame { Effect, specks }
-import ./things { Thing }
+import ./things { Handle, Thing }
 
-// A remedy that's slipped into the shift, just before the effect at index `before`.
-pub data Fix { remedy: Remedy, before: Size, time: Size }
+// A remedy that's slipped into the shift, just before the effect at index `before`. If it's behind
+// a door, she pulls that on her way there and on her way back.
+pub data Fix { remedy: Remedy, before: Size, time: Size, door: Handle? = none }
 
 // Fixes that work together, in time order.
 pub type Suggestion = List<Fix>
@@ -26,11 +27,16 @@ spec fn done_by(remedy: Remedy) -> [Effect] {
   }
 }
 
+spec fn with_its_walk(fix: Fix) -> [Effect] {
+  door = fix.door else return done_by(fix.remedy)
+  [Effect.touch(:hands, :handle(door))] + done_by(fix.remedy) + [:touch(:hands, :handle(door))]
+}
+
 spec fn added_before(index: Int, fixes: [Fix], count: Int) -> [Effect] {
   if count <= 0 or count > fixes.size { return [] }
   fix = fixes[count - 1]
   earlier = added_before(index, fixes, count - 1)
-  if fix.before == index { earlier + done_by(fix.remedy) } else { earlier }
+  if fix.before == index { earlier + with_its_walk(fix) } else { earlier }
 }
 
 // The first `count` effects, all kept and in order, with each fix in its place.
@@ -47,9 +53,12 @@ pub spec fn keeps_clean(rules: Rules, effects: [Effect], fixes: [Fix], plate: Th
 }
 
 fn Fix.effects(self) -> List<Effect> {
-  claim result == done_by(@remedy)
+  claim result == with_its_walk(self)
 
-  @remedy.events().map(event => event.effect())
+  done = @remedy.events().map(event => event.effect())
+  door = @door else return done
+  pull = Event.pulled(:handle(door)).effect()
+  [pull] + done + [pull]
 }
 
 pub fn amend(effects: [Effect], fixes: [Fix]) -> List<Effect> {
@@ -96,7 +105,7 @@ pub fn Search.suggestions(self) -> List<Suggestion> {
   if proposed.is_empty() { proposed.push(@combined_fixes()) }
 
   // Scrubbing a counter undoes what a dirty cloth did, and so can hide the better habit.
-  chances = @chances.filter(fix => fix.remedy is not :scrub(_))
+  chances = @chances.filter(fix => fix.remedy is not :scrub(:counter(_)))
   without_scrubbing = Search { ..self, chances }.combined_fixes()
   if without_scrubbing.any(fix => fix.remedy is :change_cloth) {
     proposed.push_unique(without_scrubbing)
@@ -146,7 +155,10 @@ fn Search.combined_fixes(self) -> Suggestion {
   chosen
 }
 
-fn with_fix(fixes: [Fix], fix: Fix) -> Suggestion { (fixes + [fix]).sorted_by(one => one.before) }
+fn with_fix(fixes: [Fix], fix: Fix) -> Suggestion { (fixes + [fix]).sorted_by(one => one.turn()) }
+
+// Within one moment, she cleans up before she goes through a door, and so leaves nothing on it.
+fn Fix.turn(self) -> (Size, Bool) { (@before, @door is not none) }
 
 // This is empty if the fixes keep the plate clean. Its indexes are those of the amended shift.
 fn Search.heaviest_chain(self, fixes: [Fix]) -> Chain {
@@ -159,7 +171,7 @@ fn Search.candidates(self, leg: Leg, chosen: [Fix]) -> List<Fix> {
 
   found = @chances.filter(fix => {
     index = fix.before
-      + chosen.sum(other => if other.before <= fix.before { other.effects().size } else { 0 })
+      + chosen.sum(other => if other.turn() <= fix.turn() { other.effects().size } else { 0 })
     Fix { ..fix, before: index }.interrupts(leg) and not chosen.has(fix)
   })
 

@@ -1,11 +1,13 @@
 // What a finished shift did to its dishes.
 import ./chains { Chain, is_unbroken }
 import ./chores
-import ./events { Remedy }
 import ./fixes { Fix, Search, Suggestion, are_in_order, keeps_clean }
 import ./rules { Rules }
 import ./sesame { Effect, specks }
-import ./shift { Serving, Shift }
+import ./shift { Scene, Serving, Shift }
+import ./events { Remedy }
+import ./things { Thing }
+import ./ways
 
 pub data Outcome { serving: Serving, amount: Size }
 
@@ -86,6 +88,8 @@ spec fn Review.was_possible(self, fix: Fix) -> Bool {
     scene.count == fix.before
       and scene.kitchen.clock == fix.time
       and chores.is_free_for(scene.kitchen, fix.remedy)
+      and ways.find(scene.kitchen.spot, fix.remedy) is some(way)
+      and way.door == fix.door
   }
 }
 
@@ -105,7 +109,8 @@ pub fn Review.investigate(self, serving: Serving) -> Findings {
     result.routes[i - 1][0].remaining >= result.routes[i][0].remaining
   }
 
-  // She's never told to do something at a moment when her hands were full.
+  // She's never told to do something at a moment when her hands were full, and each replay
+  // has the door that's on her way.
   claim every suggestion in result.suggestions {
     suggestion.size > 0
       and are_in_order(suggestion)
@@ -121,32 +126,35 @@ pub fn Review.investigate(self, serving: Serving) -> Findings {
   }
 }
 
-const remedies: List<Remedy> = [
-  :wash_hands,
-  :change_cloth,
-  :wash_tray(:red),
-  :wash_tray(:blue),
-  :scrub(:counter(:prep)),
-  :scrub(:counter(:pass)),
-  :scrub(:handle(:storeroom)),
-  :scrub(:handle(:dining_room)),
-  :scrub(:handle(:washer)),
-]
-
-// Each remedy that her hands were free for, between each two chores. A walk touches nothing, so
-// only its last step counts.
+// Each remedy that she could have gone off to do, between each two chores. A walk touches nothing,
+// so only its last step counts.
 fn Review.chances(self) -> List<Fix> {
   claim every fix in result { @was_possible(fix) }
 
   var found = List<Fix>()
   for index, scene in @shift.scenes {
     if @shift.scenes.get(index + 1)?.count == some(scene.count) { continue }
-    for remedy in remedies {
-      if chores.allows(scene.kitchen, remedy) {
-        found.push(Fix { remedy, before: scene.count, time: scene.kitchen.clock })
-      }
+    for remedy in ways.remedies {
+      if @chance(scene, remedy) is some(fix) { found.push(fix) }
     }
   }
 
   found
+}
+
+fn Review.chance(self, scene: Scene, remedy: Remedy) -> Fix? {
+  if not chores.allows(scene.kitchen, remedy) { return none }
+  way = try ways.find(scene.kitchen.spot, remedy)
+
+  // If she's about to go through that door anyway, her chance is on the other side.
+  if way.door is some(door) and @next_handled(scene) == some(:handle(door)) { return none }
+  Fix { remedy, before: scene.count, time: scene.kitchen.clock, door: way.door }
+}
+
+fn Review.next_handled(self, scene: Scene) -> Thing? {
+  for effect in @effects[scene.count..] {
+    if effect is :touch(:hands, thing) { return thing }
+  }
+
+  none
 }

@@ -52,7 +52,7 @@ test "one cloth for both counters calls for a new cloth, and clean hands to hold
   first = findings_for(hasty)[0]
   expect first.routes[0].map(leg => leg.carrier)[1..] == [:counter(:pass), :cloth, :counter(:prep)]
   expect first.suggestions.map(suggestion => suggestion.map(fix => fix.remedy))
-    == [[:scrub(:counter(:pass))], [:change_cloth, :wash_hands]]
+    == [[:scrub(:counter(:pass))], [:wash_hands, :change_cloth]]
 }
 
 test "with the built-in rules, a careful shift has nothing to answer for" {

@@ -195,7 +195,7 @@ test "a fix is marked on the route, and can be watched" {
 test "fixes that only work together are listed together" {
   var player = after_shift(hasty)
   screen = player.press("\r{down}")
-  expect screen.contains("these 2 changes together")
+  expect screen.contains("these 2 changes in order")
     and screen.contains("change your cloth before you wiped the pass counter")
 }
 
