@@ -187,6 +187,13 @@ test "a fresh cloth still helps when she has to open the storeroom door to fetch
   expect specks_on_second_tries(hasty, dish: 2) == [0, 0]
 }
 
+test "a scrub still helps when she has to cross the kitchen to reach the counter" {
+  // She wipes both counters with one cloth, and is idling by the gel when the soup goes out.
+  idle = List<Errand>.filled(5, (:gel, :wait))
+  round = idle[..3] + [(:prep, :wipe), (:pass, :wipe)] + idle
+  expect specks_on_second_tries(round, dish: 1) == [0, 0, 0]
+}
+
 test "a counter has to be scrubbed before the cook uses it, and not before her next chore" {
   var player = after_shift(hasty)
   expect player.press("\r")
