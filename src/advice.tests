@@ -2,7 +2,7 @@
 // whether the plate stays clean.
 import ./chores
 import ./events { Event }
-import ./floor { Spot }
+import ./floor { Spot, Station }
 import ./helpers { Errand, hasty, nearly_careful, way_until, with_detours, work }
 import ./kitchen { Kitchen }
 import ./lesson
@@ -70,7 +70,9 @@ fn Row.is_done_at(self, spot: Spot) -> Bool {
 fn walk(edit kitchen: Kitchen, is_there: fn(Spot) -> Bool) -> List<Event> {
   var happened = List<Event>()
   for step in way_until(kitchen.spot, is_there) {
-    happened += chores.perform(edit kitchen, chores.choose(kitchen, step))
+    chore = chores.choose(kitchen, step)
+    happened += chores.perform(edit kitchen, chore)
+    kitchen.clock += chore.seconds()
   }
 
   happened
@@ -81,10 +83,13 @@ fn Row.effects(self, worked: Shift) -> List<Effect> {
   var kitchen = copy @scene(worked).kitchen
   start = kitchen.spot
   there = walk(edit kitchen, spot => @is_done_at(spot))
-  back = walk(edit kitchen, spot => spot == start)
 
-  // She can't be asked to do it before she opens a door that's in her way.
+  // She has to be able to get there first. Her own next chore can wait for her, unless it's to open
+  // a door that's in her way, but the cook won't.
   expect not there.any(event => @names(event))
+  if @landmark.starts_with("the cook") { expect kitchen.clock < worked.log[@latest(worked)].time }
+
+  back = walk(edit kitchen, spot => spot == start)
   there.map(event => event.effect()) + meaning(@advice) + back.map(event => event.effect())
 }
 
@@ -187,11 +192,19 @@ test "a fresh cloth still helps when she has to open the storeroom door to fetch
   expect specks_on_second_tries(hasty, dish: 2) == [0, 0]
 }
 
+// She wipes both counters with one cloth, and is idling at this station when the soup goes out.
+fn wipe_and_idle_at(station: Station) -> List<Errand> {
+  List<Errand>.filled(3, (:gel, :wait))
+    + [(:prep, :wipe), (:pass, :wipe)]
+    + List<Errand>.filled(8, (station, :wait))
+}
+
 test "a scrub still helps when she has to cross the kitchen to reach the counter" {
-  // She wipes both counters with one cloth, and is idling by the gel when the soup goes out.
-  idle = List<Errand>.filled(5, (:gel, :wait))
-  round = idle[..3] + [(:prep, :wipe), (:pass, :wipe)] + idle
-  expect specks_on_second_tries(round, dish: 1) == [0, 0, 0]
+  expect specks_on_second_tries(wipe_and_idle_at(:gel), dish: 1) == [0, 0, 0]
+}
+
+test "doing what the screen says works wherever she is when the cook serves" {
+  expect not follow_all_advice(wipe_and_idle_at(each(Station.all)), plates: 2).is_empty()
 }
 
 test "a counter has to be scrubbed before the cook uses it, and not before her next chore" {
