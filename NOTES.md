@@ -31,7 +31,7 @@
 - Fetching a cloth is replayed with the storeroom door pulled on the way in and on the way out, and
   after any washing that's suggested for the same moment. No other fix takes you through a door.
 - A fix is placed by its time and by your next chore, or for a counter, by the cook's next dish if
-  that comes first.
+  that comes first. Then it's only suggested from where you could have walked there in time.
 - The search for fixes is bounded. It may miss one, or a shorter one, and says if it found none.
 - A rules file is refused, with its line, for a repeated rule or one that could never apply here.
   A shift lasts 1 to 480 minutes, orders are 1 to 3,600 seconds apart, and a source leaves at most

@@ -158,7 +158,7 @@ fn Search.combined_fixes(self) -> Suggestion {
 fn with_fix(fixes: [Fix], fix: Fix) -> Suggestion { (fixes + [fix]).sorted_by(one => one.turn()) }
 
 // Within one moment, she cleans up before she goes through a door, and so leaves nothing on it.
-fn Fix.turn(self) -> (Size, Bool) { (@before, @door is not none) }
+fn Fix.turn(self) -> (Size, Size, Bool) { (@before, @time, @door is not none) }
 
 // This is empty if the fixes keep the plate clean. Its indexes are those of the amended shift.
 fn Search.heaviest_chain(self, fixes: [Fix]) -> Chain {

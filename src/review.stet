@@ -90,6 +90,8 @@ spec fn Review.was_possible(self, fix: Fix) -> Bool {
       and chores.is_free_for(scene.kitchen, fix.remedy)
       and ways.find(scene.kitchen.spot, fix.remedy) is some(way)
       and way.door == fix.door
+      and (fix.remedy is not :scrub(:counter(counter))
+        or ways.beats_the_cook(scene.kitchen, counter))
   }
 }
 
@@ -109,8 +111,8 @@ pub fn Review.investigate(self, serving: Serving) -> Findings {
     result.routes[i - 1][0].remaining >= result.routes[i][0].remaining
   }
 
-  // She's never told to do something at a moment when her hands were full, and each replay
-  // has the door that's on her way.
+  // She's never told to do something at a moment when her hands were full, or to scrub a counter
+  // that she couldn't reach in time. Each replay has the door that's on her way.
   claim every suggestion in result.suggestions {
     suggestion.size > 0
       and are_in_order(suggestion)
@@ -127,15 +129,18 @@ pub fn Review.investigate(self, serving: Serving) -> Findings {
 }
 
 // Each remedy that she could have gone off to do, between each two chores. A walk touches nothing,
-// so only its last step counts.
+// so only the last step from which she could have gone counts.
 fn Review.chances(self) -> List<Fix> {
   claim every fix in result { @was_possible(fix) }
 
   var found = List<Fix>()
   for index, scene in @shift.scenes {
-    if @shift.scenes.get(index + 1)?.count == some(scene.count) { continue }
     for remedy in ways.remedies {
-      if @chance(scene, remedy) is some(fix) { found.push(fix) }
+      fix = @chance(scene, remedy) else continue
+      can_wait = @shift.scenes.get(index + 1) is some(next)
+        and next.count == scene.count
+        and @chance(next, remedy) is not none
+      if not can_wait { found.push(fix) }
     }
   }
 
@@ -144,6 +149,10 @@ fn Review.chances(self) -> List<Fix> {
 
 fn Review.chance(self, scene: Scene, remedy: Remedy) -> Fix? {
   if not chores.allows(scene.kitchen, remedy) { return none }
+  if remedy is :scrub(:counter(counter)) and not ways.beats_the_cook(scene.kitchen, counter) {
+    return none
+  }
+
   way = try ways.find(scene.kitchen.spot, remedy)
 
   // If she's about to go through that door anyway, her chance is on the other side.

@@ -1,7 +1,8 @@
 // How the helper gets from where she stands to the place for a remedy.
 import ./events { Remedy }
 import ./floor { Direction, Spot }
-import ./things { Handle }
+import ./kitchen { Kitchen }
+import ./things { Counter, Handle }
 
 pub const remedies: List<Remedy> = [
   :wash_hands,
@@ -21,27 +22,35 @@ pub data Way { door: Handle? }
 // The only door that she's sent through is the one to the linen. So this is none in a doorway, and
 // in a side room unless the remedy is right there.
 pub fn find(spot: Spot, remedy: Remedy) -> Way? {
-  if rooms[remedy].has(spot) { return Way { door: none } }
-  if remedy is :change_cloth and rooms[:wash_hands].has(spot) { return Way { door: :storeroom } }
+  if steps[remedy].has(spot) { return Way { door: none } }
+  if remedy is :change_cloth and steps[:wash_hands].has(spot) { return Way { door: :storeroom } }
   none
 }
 
-const rooms: Map<Remedy, Set<Spot>> = Map.of(remedies, remedy => (remedy, room_for(remedy)))
+// Whether she'd get to this counter before the dish that's cooking goes out. A step takes a second,
+// and a dish that isn't started yet takes longer than any walk across the kitchen.
+pub fn beats_the_cook(kitchen: Kitchen, counter: Counter) -> Bool {
+  walk = steps[:scrub(:counter(counter))].get(kitchen.spot) else return false
+  job = kitchen.cooking else return true
+  kitchen.clock + walk < job.ready_at
+}
 
-// The spots from which she can get there without opening a door.
-fn room_for(remedy: Remedy) -> Set<Spot> {
-  var found = floor.spots.filter(spot => spot.tile() is :open and is_place_for(spot, remedy))
-  var done = 0
-  while done < found.size {
-    for direction in Direction.all {
-      next = found[done].toward(direction)
-      if next.tile() is :open { found.push_unique(next) }
-    }
+const steps: Map<Remedy, Map<Spot, Size>> = Map.of(remedies, remedy => (remedy, steps_to(remedy)))
 
-    done += 1
+// The fewest steps from each spot where she can get there without opening a door.
+fn steps_to(remedy: Remedy) -> Map<Spot, Size> {
+  var found = Map<Spot, Size>(), queue = Deque<(Spot, Size)>()
+  for spot in floor.spots {
+    if is_place_for(spot, remedy) { queue.push_back((spot, 0)) }
   }
 
-  Set.of(found)
+  while queue.pop_front() is some((spot, count)) {
+    if spot.tile() is not :open or found.has(spot) { continue }
+    found[spot] = count
+    for direction in Direction.all { queue.push_back((spot.toward(direction), count + 1)) }
+  }
+
+  found
 }
 
 fn is_place_for(spot: Spot, remedy: Remedy) -> Bool {

@@ -1,6 +1,6 @@
 import ./chores
 import ./helpers { way_until }
-import ./kitchen { Kitchen }
+import ./kitchen { Cooking }
 import ./events { Event }
 
 test "a way has just the door that she pulls when she walks it by the keys" {
@@ -21,6 +21,20 @@ test "a way has just the door that she pulls when she walks it by the keys" {
     } else {
       expect happened.is_empty()
     }
+  }
+}
+
+test "she beats the cook just when walking there by the keys does" {
+  counter = each(Counter.all)
+  for spot in floor.spots.filter(start => find(start, :wash_hands) is not none) {
+    seconds = way_until(spot, end => is_place_for(end, :scrub(:counter(counter)))).size
+    for ready_at in 1..20 {
+      kitchen = Kitchen { spot, cooking: Cooking { pan: 0, plate: 1, ready_at } }
+      expect beats_the_cook(kitchen, counter) == (seconds < ready_at)
+    }
+
+    // The cook takes 20 seconds over a dish.
+    expect seconds < 20 and beats_the_cook(Kitchen { spot }, counter)
   }
 }
 
