@@ -94,3 +94,15 @@ test "the film of a suggestion makes each of its changes in its turn, and ends c
   expect screen.contains("WITH THE FIX  11:04:30")
   expect screen.contains("Now plate 4 goes out with 0 specks, in place of 514.")
 }
+
+fn clock_on(screen: Str) -> Text {
+  (_, some(rest)) = screen.cut_text("REWIND  ") else panic("this isn't the rewind")
+  rest.first_bytes(8)
+}
+
+test "the key for later goes back to the dish as it's served, and no further" {
+  var player = after_shift(nearly_careful)
+  expect clock_on(player.press("\r")) == "11:03:02"
+  expect [right, left, right].map(key => clock_on(player.press(key)))
+    == ["11:03:02", "11:02:13", "11:03:02"]
+}
