@@ -106,3 +106,33 @@ test "the key for later goes back to the dish as it's served, and no further" {
   expect [right, left, right].map(key => clock_on(player.press(key)))
     == ["11:03:02", "11:02:13", "11:03:02"]
 }
+
+test "the rewind's clock only runs back, unless she asks for later" (choices: List<u8>) {
+  set_time_limit(120s)
+  var player = after_shift(each(hasty, nearly_careful))
+  var before = clock_on(player.press("\r"))
+  for choice in choices.first_items(20) {
+    // It plays for a while before each key. That stops it, and Space sets it going again.
+    for _ in 0..choice / 4 {
+      now = clock_on(player.watch(100ms))
+      expect now <= before
+      before = now
+    }
+
+    key = if choice % 2 == 0 { left } else { right }
+    now = clock_on(player.press(key))
+    expect if key == left { now <= before } else { now >= before }
+    before = if player.press("").contains("This is the source") {
+      now
+    } else {
+      clock_on(player.press(" "))
+    }
+  }
+}
+
+test "left to play, the rewind's clock never runs forward" {
+  var player = after_shift(each(hasty, nearly_careful))
+  _ = player.press("\r")
+  times = List.filled_by(400, _ => clock_on(player.watch(100ms)))
+  expect times.reversed().is_sorted() and player.press("").contains("This is the source")
+}
