@@ -83,9 +83,15 @@ fn Rewind.next_frame(edit self, review: Review) {
   if @is_at_contact(review) { @frames_to_hold = frames_at_a_contact }
 }
 
+// After the first leg's contact, all that's left to stop at is the dish going out.
 fn Rewind.stop_at(edit self, review: Review, leg: Int) {
-  @leg = leg.clamp(0, @chain().size - 1)
-  @scene = review.scene_after(@current().since)
+  if leg < 0 {
+    @start_route(review, @route)
+  } else {
+    @leg = min(leg, @chain().size - 1)
+    @scene = review.scene_after(@current().since)
+  }
+
   @frames_to_hold = 0
   @is_playing = false
 }
@@ -114,7 +120,9 @@ pub fn Rewind.show(edit self, review: Review) {
   (count, time) = if @is_at_contact(review) {
     (leg.since + 1, review.shift.log[leg.since].time)
   } else {
-    (min(scene.count, leg.until), min(scene.kitchen.clock, serving.time))
+    // A scene is the end of a chore, which can be later than the end of the leg.
+    end = review.shift.log[min(leg.until, serving.count - 1)]
+    (min(scene.count, leg.until), min(scene.kitchen.clock, end.time))
   }
 
   ui.styled_text(
