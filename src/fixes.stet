@@ -88,7 +88,9 @@ pub spec fn are_among(fixes: [Fix], chances: [Fix]) -> Bool {
 
 pub spec fn are_in_order(fixes: [Fix]) -> Bool {
   every later in 0..fixes.size {
-    every earlier in 0..later { fixes[earlier].before <= fixes[later].before }
+    every earlier in 0..later {
+      (fixes[earlier].before, fixes[earlier].time) <= (fixes[later].before, fixes[later].time)
+    }
   }
 }
 

@@ -1,11 +1,11 @@
 // What a finished shift did to its dishes.
 import ./chains { Chain, is_unbroken }
 import ./chores
+import ./events { Remedy }
 import ./fixes { Fix, Search, Suggestion, are_in_order, keeps_clean }
 import ./rules { Rules }
 import ./sesame { Effect, specks }
 import ./shift { Scene, Serving, Shift }
-import ./events { Remedy }
 import ./things { Thing }
 import ./ways
 

@@ -72,3 +72,14 @@ test "every remedy that she could really use is open to the search" {
     }
   }
 }
+
+test "if she's going into the storeroom anyway, her chance to change the cloth is inside" {
+  worked = work([(:prep, :wipe), (:rack, :wait), (:pass, :wipe)])
+  chances = Review.new(lesson.standard.rules, worked).chances()
+  doors = chances
+    .filter(fix => fix.remedy is :change_cloth)
+    .map(fix => (worked.log.get(fix.before)?.event, fix.door))
+  expect doors.has((some(:pulled(:handle(:storeroom))), none))
+  expect not doors.has((some(:pulled(:handle(:storeroom))), some(:storeroom)))
+  expect doors.has((some(:gripped_cloth), some(:storeroom)))
+}

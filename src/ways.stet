@@ -16,13 +16,15 @@ pub const remedies: List<Remedy> = [
   :scrub(:handle(:washer)),
 ]
 
-// She pulls the door on her way there, and again on her way back.
+// If there's a door, she pulls it on her way there, and again on her way back.
 pub data Way { door: Handle? }
 
 // The only door that she's sent through is the one to the linen. So this is none in a doorway, and
 // in a side room unless the remedy is right there.
 pub fn find(spot: Spot, remedy: Remedy) -> Way? {
   if steps[remedy].has(spot) { return Way { door: none } }
+
+  // The main kitchen is the room that has the sink.
   if remedy is :change_cloth and steps[:wash_hands].has(spot) { return Way { door: :storeroom } }
   none
 }
