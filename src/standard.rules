@@ -1,6 +1,7 @@
 # Rules for What Your Hands Carried. Edit a copy, and load it with --rules FILE.
 # The figures are invented for teaching. They aren't measurements.
 # If you leave out a source, touch or clean line, that amount is 0.
+# A # starts a comment anywhere in a line, even in the name of a dish.
 
 # source KIND SPECKS
 # What a sesame dish leaves on its pan, on its plate and on the prep counter.
