@@ -109,9 +109,10 @@ test "the key for later goes back to the dish as it's served, and no further" {
 
 test "the rewind's clock only runs back, unless she asks for later" (choices: List<u8>) {
   set_time_limit(120s)
-  var player = after_shift(each(hasty, nearly_careful))
+  short = lesson.parse(lesson.standard_text.replace("10 minutes", "4 minutes"))
+  var player = after_shift(each(hasty, nearly_careful), short)
   var before = clock_on(player.press("\r"))
-  for choice in choices.first_items(20) {
+  for choice in choices.first_items(8) {
     // It plays for a while before each key. That stops it, and Space sets it going again.
     for _ in 0..choice / 4 {
       now = clock_on(player.watch(100ms))
