@@ -1,21 +1,8 @@
 # Notes
 
 ## Open questions
-- How much sesame does a real contact pass on? SPEC.md gives no figures, so the built-in ones are
-  invented to make the lesson visible. An instructor should review them.
-- When is a plate "clean"? Here, only when it has no sesame at all. There's no safe amount. So with
-  a washer of 99%, even careful work leaves most plates affected, and nothing that's suggested can
-  help. Should the instructor be able to set a limit?
-- Should a fix's replay include the time that it takes? Here it doesn't, so the replay is about the
-  same plate. If you work the shift again with the same keys and the fix, the delay can put that
-  order on another plate, or after another wipe, and it can still get sesame. The alternative is to
-  replay the keys and follow the order, which would show fewer fixes and a different shift.
-- Should gel, or running dishes through the washer again, ever be suggested? Here neither is, even
-  if the rules make gel work, and dishes that look clean can't be washed again.
-- Are there contacts that the kitchen should have and doesn't? Stacked dishes don't touch each
-  other, the cook's hands carry nothing, and cooking never picks up what's on the prep counter. A
-  sesame dish doesn't dirty the pass, since its plate crosses that before it's filled.
-- Should a dish's name be able to hold a `#`? Here it starts a comment, so `Combo #2` is `Combo`.
+- Should a recommendation be ruled out if it adds sesame to a dish that was affected anyway? Here it
+  isn't, since the owner's rule protects only clean dishes. The habits screen marks that dish as worse.
 
 ## Rules that must always hold
 1. Every trace has an unbroken, time-ordered list of contacts back to its source.
@@ -24,6 +11,11 @@
 4. Touching only moves sesame. It never makes any, and never gets rid of any.
 5. I can't see the sesame until my shift is over.
 6. With the built-in rules, careful work keeps every plate clean and keeps up with the orders.
+7. Misses and reminders depend only on what I could see, never on where the sesame was.
+8. Every result shown for habits comes from replaying my shift with exactly those habits.
+9. Recommended habits never put sesame in a dish that was clean.
+10. With the built-in rules, and either habits 1 and 3 or all four, doing just what the "Next:" line
+    says in practice serves at least 10 dishes, with none affected.
 
 ## Other rules that a user would notice
 - The clock moves only when you act. A step takes 1 second, a wipe 3, and a wash or a scrub 20.
@@ -35,7 +27,11 @@
   leaves the kitchen with its sesame, whatever the rules say.
 - You can't wash, wipe or change your cloth while you carry dishes. The sink washes an empty tray
   along with your hands.
-- A dish that's made with sesame never counts as affected.
+- A dish is clean only with no specks at all, and the instructor can't set a limit. One that's made
+  with sesame never counts as affected.
+- Stacked dishes don't touch each other, the cook's hands carry nothing, and cooking never picks up
+  what's on the prep counter. A sesame dish doesn't dirty the pass.
+- Gel and rewashing are never suggested, and dishes that look clean can't be washed again.
 - A plate has a route for each contact that brought it sesame since it was last clean, apart from
   old ones of which less than half a speck is left. Further back, where several contacts fed one
   thing, the route follows the one with the most sesame left.
@@ -47,7 +43,13 @@
   that comes first. Then it's only suggested from where you could have walked there in time.
 - The search for fixes is bounded. It may miss one, or a shorter one, and says if it found none.
   That's likelier with weak soap or a long shift, since a suggestion has at most 10 changes.
+- For the habits, a dish is clean if it looks clean. Taking or returning a tray, or wiping with even a
+  fresh cloth, leaves your hands unwashed. Holding a tray, scrubbing, changing the cloth and using
+  gel leave them as they were. A sink wash counts however weak the soap is.
+- Between sets of habits that tie, the lowest numbers are compared in order, so 1 and 4 beat 2 and 3.
+- The habits screen starts from the recommended ticks each time that it's opened.
+- A practice shift is compared with the shift whose review started it, which may be a practice too.
 - A rules file is refused, with its line, for a repeated rule or one that could never apply here.
   A shift lasts 1 to 480 minutes, orders are 1 to 3,600 seconds apart, and a source leaves at most
-  a billion specks.
+  a billion specks. A `#` starts a comment even in a dish's name.
 - The instructor can't change the floor plan or how long a chore takes. Nothing is saved.
