@@ -9,8 +9,9 @@ import ./things { Thing }
 
 pub data Entry { time: Size, event: Event }
 
-// The kitchen between two chores, when the log had `count` entries.
-pub data Scene { kitchen: Kitchen, count: Size }
+// The kitchen between two chores, when the log had `count` entries. Only the first scene has no
+// chore before it.
+pub data Scene { kitchen: Kitchen, count: Size, last_chore: Chore? }
 
 // A dish that went out, when the log had `count` entries.
 pub data Serving { order: Order, plate: Thing, time: Size, waited: Size, count: Size }
@@ -49,7 +50,7 @@ pub spec fn is_logged(log: [Entry], serving: Serving) -> Bool {
 pub fn Shift.new(service: Service) -> Shift {
   var shift = Shift { service }
   shift.record(left_overs.map(thing => Event.left_over(thing)))
-  shift.keep_scene()
+  shift.keep_scene(none)
   shift
 }
 
@@ -88,12 +89,12 @@ pub fn Shift.act(edit self, command: Command) -> Chore {
     @record(cook.pass_second(edit @kitchen, @service))
   }
 
-  @keep_scene()
+  @keep_scene(chore)
   chore
 }
 
-fn Shift.keep_scene(edit self) {
-  @scenes.push(Frozen.of(Scene { kitchen: @kitchen, count: @log.size }))
+fn Shift.keep_scene(edit self, last_chore: Chore?) {
+  @scenes.push(Frozen.of(Scene { kitchen: @kitchen, count: @log.size, last_chore }))
 }
 
 fn Shift.record(edit self, happened: [Event]) {

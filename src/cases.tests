@@ -1,0 +1,61 @@
+// The owner's example shifts for the habits. In their keys, `_` is Space.
+import ./chores { Command }
+import ./lesson { Lesson }
+import ./players { key_for }
+import ./shift { Shift }
+
+pub type Case = hasty | weak_washer | no_sesame | two_trips | door | harm
+
+const hasty_lines: List<Text> = [
+  "ss_wwwaaa_ssssssssdddddd_aa_wwwwwwwwaaaa_ssssssssdddddd_aa_aaaa_wwwwwwwddddddddddwd_",
+  "saaasssssssaaaa_wwwwwwwwaaaa_ssssssssdddddd_wwwaawwwwwcddcssaassssss_aaaa_",
+  "wwwwwwwddddddddddwd_saaasssssssaaaa_wddddddsd_waaas_zzaaaa_aaaa_wwwwwwwddddddddddwd_",
+  "saaasssssssaaaa_zzzzzz_aaaa_wwwwwwwwdddddd_zzzzaaaaaa_ssssssssdddddd_aa_wwwwwwwwaaaa_",
+  "ssssssssdddddd_wwwaawwwwwcddcssaassssss_aaaa_wwwwwwwddddddddddwd_saaasssssssaaaa_",
+  "wwwwwwwwaaaa_ssssssssdddddd_aa_aaaa_wwwwwwwddddddddddwd_saaa",
+]
+
+pub fn Case.keys(self) -> Text {
+  written: Text = match self {
+    :hasty | :weak_washer | :no_sesame => hasty_lines.join("")
+    :two_trips => "waaa_ssssssssdddddd_wwwaawwwwwaaaa_ssssssssdddddd_aa_zzzzzz_aaaa_wwwwwwwddddddddddwd_saaasssssssaaaaaaaa_wwwwwwwddddddddddwd_zzzz"
+    :door => "waaa_ssssssssdddddd_aa_wwwwwwwdddddddd_zzzzaaaasssssssaaaa_wwwaaaawwa_sssss_wwwwwwwdddddddddddwd_zzzzz"
+    :harm => "waaa_ssssssssdddddd_wwwdwwwwddddd_aaaasaaaaaaaaa_wwdddddddcczzzzzzzzzz"
+  }
+
+  written.replace("_", " ")
+}
+
+pub fn Case.lesson(self) -> Lesson {
+  text = lesson.standard_text
+  edited: Text = match self {
+    :weak_washer => text.replace("with washer  100%", "with washer 99%")
+    :no_sesame => text.replace("\nsource", "\n#")
+    :harm => text.replace("every 50 seconds", "every 90 seconds")
+    :hasty | :two_trips | :door => text
+  }
+
+  lesson.parse(edited) catch e { panic("{e.message}") }
+}
+
+const commands: List<Command> = [
+  :go(:up),
+  :go(:left),
+  :go(:down),
+  :go(:right),
+  :work,
+  :wipe,
+  :scrub,
+  :wait,
+]
+
+pub fn Case.shift(self) -> Shift {
+  var worked = Shift.new(@lesson().service)
+  for key in @keys().chars {
+    if worked.is_over() { break }
+    command = commands.first_where(one => key_for(one) == "{key}") else panic("no key {key}")
+    _ = worked.act(command) catch _ { continue }
+  }
+
+  worked
+}
