@@ -103,6 +103,30 @@ pub fn replay(rules: Rules, effects: [Effect]) -> Levels {
   levels
 }
 
+// A look at one thing, after the first `count` effects.
+pub data Probe { thing: Thing, count: Size }
+
+// Takes all of the readings in one replay.
+pub fn readings(rules: Rules, effects: [Effect], probes: [Probe]) -> List<Size> {
+  require every i in 1..probes.size { probes[i - 1].count <= probes[i].count }
+
+  claim result.size == probes.size and every i, probe in probes {
+    result[i] == specks(rules, effects, probe.count, probe.thing)
+  }
+
+  var levels = Levels {}, done = 0, amounts = List<Size>()
+  for probe in probes {
+    while done < probe.count {
+      levels.apply(rules, effects[done])
+      done += 1
+    }
+
+    amounts.push(levels.on(probe.thing))
+  }
+
+  amounts
+}
+
 pub spec fn is_history(rules: Rules, effects: [Effect], moments: [Levels]) -> Bool {
   moments.size == effects.size + 1 and every count in 0..moments.size {
     every thing: Thing {
