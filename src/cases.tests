@@ -1,7 +1,7 @@
 // The owner's example shifts for the habits. In their keys, `_` is Space.
 import ./chores { Command }
 import ./lesson { Lesson }
-import ./players { key_for }
+import ./players { Player, key_for }
 import ./shift { Shift }
 
 pub type Case = hasty | weak_washer | no_sesame | two_trips | door | harm
@@ -58,4 +58,11 @@ pub fn Case.shift(self) -> Shift {
   }
 
   worked
+}
+
+// Types the keys, and finishes the shift if they didn't.
+pub fn Case.played(self) -> Player {
+  var player = Player.new(@lesson())
+  if not player.press("\r" + @keys()).contains("THE SHIFT IS OVER") { _ = player.press("fy") }
+  player
 }

@@ -5,10 +5,12 @@ import ./film { Film }
 import ./palette { run }
 import ./review { Outcome, Review }
 import ./rewind { Rewind }
+import ./trials { Trial }
 import ./words
 
 pub type Debrief {
   review: Frozen<Review>,
+  recommended: Frozen<Trial>,
   selected: Size,
   rewind: Rewind? = none,
   film: Film? = none,
@@ -16,7 +18,8 @@ pub type Debrief {
 
 pub fn Debrief.new(take review: Review) -> Debrief {
   selected = review.outcomes.find_where(outcome => outcome.is_affected()) else 0
-  Debrief { review: Frozen.of(review), selected }
+  recommended = Frozen.of(trials.recommend(review))
+  Debrief { review: Frozen.of(review), recommended, selected }
 }
 
 pub fn Debrief.show(edit self) {
@@ -48,19 +51,35 @@ fn Debrief.summary(edit self) {
     ui.styled_text(headline(@review))
     ui.label(pace(@review), style: palette.muted)
     @dish_list()
-    if @affected_choice() is not none {
-      ui.styled_text([run("Enter", palette.key), run(" follow this plate backward", palette.title)])
-    } else {
-      ui.label("")
-    }
+    ui.column(() => {
+      ui.label(habit_verdict(@review, @recommended), style: palette.title)
+      if @affected_choice() is not none {
+        ui.styled_text([
+          run("Enter", palette.key),
+          run(" follow this plate backward", palette.title),
+        ])
+      } else {
+        ui.label("")
+      }
 
-    ui.styled_text(palette.key_row([
-      ("↑↓", "choose"),
-      ("v", "view the whole shift"),
-      ("n", "new shift"),
-      ("q", "quit"),
-    ]))
+      ui.styled_text(palette.key_row([
+        ("↑↓", "choose"),
+        ("v", "view the whole shift"),
+        ("n", "new shift"),
+        ("q", "quit"),
+      ]))
+    })
   })
+}
+
+fn habit_verdict(review: Review, recommended: Trial) -> Text {
+  affected = review.outcomes.count(outcome => outcome.is_affected())
+  if affected == 0 { return "No habit was needed." }
+  if recommended.habits.is_empty() { return "Habits wouldn't have helped." }
+  saved = recommended.kept_clean(review)
+  if saved == 0 { return "Habits would only have lessened the sesame." }
+  dishes = affected.with_noun("affected dish", "affected dishes")
+  "With {words.habit_list(recommended.habits)}, you'd have kept {saved} of {dishes} clean."
 }
 
 fn headline(review: Review) -> List<Run> {

@@ -1,15 +1,15 @@
 // Checks the habits against a model that's written from the owner's words. It never sees a chore,
 // and goes by each contact and by how the kitchen changed.
-import ./habits { Habit, count_misses }
+import ./habits { Habit, all_sets, count_misses }
 import ./helpers { Errand, careful, with_detours, work }
 import ./kitchen { Kitchen }
 import ./lesson
 import ./rerun { Rerun }
 import ./review { Review }
-import ./rules { Percent }
+import ./rules { Percent, Rules }
 import ./sesame { Effect }
 import ./shift { Shift }
-import ./trials { Trial }
+import ./trials { Trial, recommend }
 
 const door = Effect.touch(:hands, :handle(:storeroom))
 const pass_wipe = Effect.touch(:cloth, :counter(:pass))
@@ -77,21 +77,28 @@ fn modeled(worked: Shift, habits: [Habit]) -> Model {
   model
 }
 
-fn check(round: [Errand], habits: [Habit], cleaning: Percent) {
-  rules = lesson.parse(lesson.standard_text.replace("100%", "{cleaning}%")).rules
-  worked = work(round)
-  expected = modeled(worked, habits).effects
-  expect Rerun.new(worked, habits).effects == expected
-
+// The specks on each plate as the food reaches it.
+fn Model.amounts(self, rules: Rules) -> List<Size> {
   var amounts = List<Size>()
-  for index, effect in expected {
+  for index, effect in @effects {
     if effect is :touch(:pan(_), :plate(plate)) {
-      amounts.push(sesame.replay(rules, expected[..=index]).on(:plate(plate)))
+      amounts.push(sesame.replay(rules, @effects[..=index]).on(:plate(plate)))
     }
   }
 
+  amounts
+}
+
+fn rules_with(cleaning: Percent) -> Rules {
+  lesson.parse(lesson.standard_text.replace("100%", "{cleaning}%")).rules
+}
+
+fn check(round: [Errand], habits: [Habit], cleaning: Percent) {
+  (rules, worked) = (rules_with(cleaning), work(round))
+  expected = modeled(worked, habits)
+  expect Rerun.new(worked, habits).effects == expected.effects
   expect Trial.new(Review.new(rules, worked), habits).outcomes.map(outcome => outcome.amount)
-    == amounts
+    == expected.amounts(rules)
   for habit in Habit.all {
     expect count_misses(worked.scenes, habit) == modeled(worked, [habit]).misses
   }
@@ -106,8 +113,42 @@ test "any habits are replayed as the model says, on any round" (
 }
 
 test "every set of habits is replayed as the model says, on a round that misses all four" {
-  ticks = each(0..16)
   round = careful + [(:pass, :wipe), (:pass, :wipe), (:linen, :work), (:pass, :wipe)]
   expect Habit.all.all(habit => count_misses(work(round).scenes, habit) > 0)
-  check(round, Habit.all.filter(habit => (ticks >> Int(habit)) % 2 == 1), 90)
+  check(round, each(all_sets), 90)
+}
+
+test "the recommendation is what's left when the sets are sifted by each rule in turn" (
+  detours: List<(u8, Errand)>,
+  is_careful: Bool,
+  cleaning: Percent?,
+) {
+  var round = with_detours(detours)
+  if is_careful {
+    round = careful + detours.first_items(3).map(((_, errand)) => errand)
+  }
+
+  (rules, worked) = (rules_with(cleaning else 100), work(round))
+  recipes = worked.servings.map(serving => serving.order.recipe)
+  plain = List.filled_by(recipes.size, i => i).filter(i => recipes[i] is not :sesame)
+  served = modeled(worked, []).amounts(rules)
+
+  var left = all_sets.map(habits => (habits, modeled(worked, habits).amounts(rules)))
+  left.retain(((_, amounts)) => plain.all(i => served[i] > 0 or amounts[i] == 0))
+  for rule in 0..8 {
+    scores = left.map(((habits, amounts)) => match rule {
+      0 => plain.count(i => amounts[i] > 0 and recipes[i] is :allergy)
+      1 => plain.count(i => amounts[i] > 0)
+      2 => plain.sum(i => amounts[i])
+      3 => habits.size
+      else => habits.get(rule - 4)?.number else 0
+    })
+
+    left = List
+      .filled_by(left.size, i => i)
+      .filter(i => some(scores[i]) == scores.min())
+      .map(i => left[i])
+  }
+
+  expect left.map(((habits, _)) => habits) == [recommend(Review.new(rules, worked)).habits]
 }

@@ -11,6 +11,14 @@ pub table Habit      | number: Size | title: Str {
   scrub_pass         | 4            | "Scrub the pass instead of wiping it"
 }
 
+// Each set, including none, with its habits in order.
+pub const all_sets: List<List<Habit>> = List.filled_by(
+  1 << Habit.all.size,
+  bits => Habit.all.filter(habit => (bits >> Int(habit)) % 2 == 1),
+)
+
+expect Set.of(all_sets).size == 16
+
 // What she knows about her hands and her cloth, whatever is really on them.
 pub data Hygiene { has_washed_hands: Bool = true, has_fresh_cloth: Bool = true }
 

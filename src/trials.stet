@@ -1,5 +1,5 @@
-// What a set of habits would have done to a shift's dishes.
-import ./habits { Habit, find_misses }
+// What each set of habits would have done to a shift's dishes, and which set to recommend.
+import ./habits { Habit, all_sets, find_misses }
 import ./rerun { Rerun, retold }
 import ./review { Outcome, Review }
 import ./sesame { Probe, specks }
@@ -31,4 +31,51 @@ pub fn Trial.new(review: Review, habits: [Habit]) -> Trial {
   outcomes =
     List.filled_by(servings.size, i => Outcome { serving: servings[i], amount: amounts[i] })
   Trial { habits, outcomes }
+}
+
+fn Trial.is_harmless(self, review: Review) -> Bool {
+  for i, served in review.outcomes {
+    if @outcomes[i].is_affected() and not served.is_affected() { return false }
+  }
+
+  true
+}
+
+// The lowest is the best.
+fn Trial.rank(self) -> (Size, Size, Int, Size, List<Size>) {
+  affected = @outcomes.filter(outcome => outcome.is_affected())
+  (
+    affected.count(outcome => outcome.serving.order.recipe is :allergy),
+    affected.size,
+    affected.sum(outcome => outcome.amount),
+    @habits.size,
+    @habits.map(habit => habit.number),
+  )
+}
+
+pub fn recommend(review: Review) -> Trial {
+  claim every i, served in review.outcomes {
+    result.outcomes[i].amount == specks_with(review, result.habits, served.serving)
+  }
+
+  // Recommended habits never put sesame in a dish that was clean.
+  claim every served in review.outcomes {
+    if served.amount == 0 and served.serving.order.recipe is not :sesame {
+      specks_with(review, result.habits, served.serving) == 0
+    }
+  }
+
+  harmless =
+    all_sets.map(habits => Trial.new(review, habits)).filter(trial => trial.is_harmless(review))
+  harmless.min_by(trial => trial.rank()) else panic("having no habits changes nothing")
+}
+
+// How many of the dishes that were affected are clean in this trial.
+pub fn Trial.kept_clean(self, review: Review) -> Size {
+  var count = 0
+  for i, served in review.outcomes {
+    if served.is_affected() and @outcomes[i].amount == 0 { count += 1 }
+  }
+
+  count
 }

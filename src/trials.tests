@@ -39,3 +39,38 @@ test "fetching a cloth through a soiled door does harm" {
   expect stray_specks(:harm, []) == [0] and stray_specks(:harm, [3]) == [1]
   expect stray_specks(:harm, [2, 3]) == [0]
 }
+
+test "each of the owner's shifts gets her recommendation" {
+  expect recommend(review_of(:hasty)).habits == numbered([1, 3])
+  expect recommend(review_of(:weak_washer)).habits == numbered([1, 3])
+  expect recommend(review_of(:no_sesame)).habits.is_empty()
+  expect recommend(review_of(:two_trips)).habits == numbered([1])
+  expect recommend(review_of(:door)).habits == numbered([2])
+  expect recommend(review_of(:harm)).habits.is_empty()
+}
+
+test "a set that affects a clean dish is ruled out" {
+  harmed = review_of(:harm)
+  expect not Trial.new(harmed, numbered([3])).is_harmless(harmed)
+  expect Trial.new(harmed, numbered([2, 3])).is_harmless(harmed)
+}
+
+// The amounts are for the hasty shift's soup, risotto and omelette. The risotto is an allergy dish.
+fn trial_with(amounts: [Size], numbers: [Int]) -> Trial {
+  servings = Case.hasty.shift().servings
+  outcomes = List.filled_by(3, i => Outcome { serving: servings[i + 1], amount: amounts[i] })
+  Trial { habits: numbered(numbers), outcomes }
+}
+
+test "allergy dishes come first, then dishes, specks, the count of habits and their numbers" {
+  ranks = [
+    trial_with([0, 0, 0], [1, 2, 3, 4]),
+    trial_with([8, 0, 0], [1, 2, 3]),
+    trial_with([9, 0, 0], [4]),
+    trial_with([0, 0, 9], [1, 4]),
+    trial_with([9, 0, 0], [2, 3]),
+    trial_with([1, 0, 1], [1]),
+    trial_with([0, 1, 0], []),
+  ].map(trial => trial.rank())
+  for i in 1..ranks.size { expect ranks[i - 1] < ranks[i] }
+}

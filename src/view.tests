@@ -111,7 +111,8 @@ test "a single speck is listed, and has a route and a fix" {
   var player = after_shift(hasty, lesson.parse(one_speck_rules))
   screen = player.press("")
   expect screen.contains("Sesame reached 1 of 1 dish ") and screen.contains("1 went to a guest")
-  expect screen.contains("✗ 1 speck\n") and not screen.contains("clean")
+  expect screen.contains("✗ 1 speck\n") and screen.count("clean") == 1
+  expect screen.contains("you'd have kept 1 of 1 affected dish clean.")
   expect player.press("\r").contains("1 speck in Leek soup  SESAME ALLERGY")
   expect player.press("").contains("the plate stays clean")
 }

@@ -1,6 +1,7 @@
 // How the kitchen's things and doings are put into words.
 import ./chores { Chore }
 import ./events { Event, Remedy }
+import ./habits { Habit }
 import ./things { Thing }
 
 const opening_hour = 11
@@ -36,6 +37,15 @@ pub fn label(thing: Thing) -> Text {
 pub fn name(thing: Thing) -> Text {
   if thing is :tray(_) | :counter(_) | :handle(_) { "the {label(thing)}" } else { label(thing) }
 }
+
+pub fn habit_list(habits: [Habit]) -> Text {
+  numbers = habits.map(habit => "{habit.number}")
+  last = numbers.last() else return "no habits"
+  if numbers.size == 1 { return "habit {last}" }
+  "habits {numbers[..numbers.size - 1].join(", ")} and {last}"
+}
+
+expect habit_list([:scrub_pass]) == "habit 4" and habit_list(Habit.all) == "habits 1, 2, 3 and 4"
 
 pub fn remedy(what: Remedy) -> Text {
   match what {
