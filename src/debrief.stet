@@ -2,6 +2,7 @@
 import extra/term_ui as ui
 import extra/tui { Run }
 import ./film { Film }
+import ./habit_screen { HabitScreen }
 import ./palette { run }
 import ./review { Outcome, Review }
 import ./rewind { Rewind }
@@ -13,6 +14,7 @@ pub type Debrief {
   recommended: Frozen<Trial>,
   selected: Size,
   rewind: Rewind? = none,
+  habits: HabitScreen? = none,
   film: Film? = none,
 }
 
@@ -30,6 +32,9 @@ pub fn Debrief.show(edit self) {
     rewinding.show(@review)
     if ui.is_pressed(:enter) { @film = rewinding.film_of_fix(@review) }
     if ui.is_pressed(:escape) { @rewind = none }
+  } else if edit @habits is some(screen) {
+    screen.show(@review)
+    if ui.is_pressed(:escape) { @habits = none }
   } else {
     @summary()
     if @affected_choice() is some(outcome) and ui.is_pressed(:enter) {
@@ -37,6 +42,7 @@ pub fn Debrief.show(edit self) {
     }
 
     if ui.is_pressed(:char('v')) { @film = Film.of_shift(@review) }
+    if ui.is_pressed(:char('h')) { @habits = HabitScreen.new(@review, @recommended) }
   }
 }
 
@@ -65,6 +71,7 @@ fn Debrief.summary(edit self) {
       ui.styled_text(palette.key_row([
         ("↑↓", "choose"),
         ("v", "view the whole shift"),
+        ("h", "habits"),
         ("n", "new shift"),
         ("q", "quit"),
       ]))

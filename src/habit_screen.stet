@@ -1,0 +1,105 @@
+// After the shift: the habits to tick, and what the ticked ones would have done to each dish.
+import extra/term_ui as ui
+import extra/tui { Run }
+import ./habits { Habit, count_misses }
+import ./palette { run }
+import ./review { Outcome, Review }
+import ./trials { Trial }
+import ./words
+
+// The ticks are the trial's own habits, so they can't disagree with the specks that are shown.
+pub type HabitScreen {
+  miss_counts: List<Size>,
+  recommended: List<Habit>,
+  trial: Frozen<Trial>,
+  selected: Size = 0,
+}
+
+pub fn HabitScreen.new(review: Review, recommended: Frozen<Trial>) -> HabitScreen {
+  HabitScreen {
+    miss_counts: Habit.all.map(habit => count_misses(review.shift.scenes, habit)),
+    recommended: recommended.habits,
+    trial: recommended,
+  }
+}
+
+pub fn HabitScreen.ticked(self) -> [Habit] { @trial.habits }
+
+fn HabitScreen.toggle(edit self, review: Review, habit: Habit) {
+  ticked = Habit.all.filter(other => @ticked().has(other) != (other == habit))
+  @trial = Frozen.of(Trial.new(review, ticked))
+}
+
+const title_columns = 50
+
+pub fn HabitScreen.show(edit self, review: Review) {
+  ui.column(height: :fill, gap: 1, padding: (1, 0), () => {
+    ui.label("HABITS FOR THE WHOLE SHIFT", style: palette.title)
+    ui.column(() => {
+      ui.label("      {"Habit".pad_end(title_columns)}Misses", style: palette.muted)
+      for habit in Habit.all { ui.styled_text(@habit_row(habit), wraps: false) }
+    })
+
+    @dish_list(review)
+    ui.column(() => {
+      ui.label(
+        "Your shift is replayed with the ticked habits. The time they take is left out.",
+        style: palette.muted,
+      )
+      ui.styled_text(palette.key_row([("1-4", "tick"), ("↑↓", "scroll"), ("Esc", "back")]))
+    })
+  })
+
+  for habit in Habit.all {
+    if ui.is_pressed(:char(Char(u8('0' + habit.number)))) { @toggle(review, habit) }
+  }
+}
+
+fn HabitScreen.habit_row(self, habit: Habit) -> List<Run> {
+  [
+    run("{habit.number} ", palette.key),
+    run(if @ticked().has(habit) { "[x] " } else { "[ ] " }),
+    run(habit.title.pad_end(title_columns)),
+    run(@miss_counts[Int(habit)].with_commas().pad_start(6)),
+    run(if @recommended.has(habit) { "  recommended" } else { "" }, palette.good),
+  ]
+}
+
+const columns = [
+  ui.TableColumn { title: "Time", width: :fixed(9) },
+  ui.TableColumn { title: "Dish", width: :fill },
+  ui.TableColumn { title: "Guest", width: :fixed(9) },
+  ui.TableColumn { title: "As served  ", width: :fit },
+  ui.TableColumn { title: "With ticked habits", width: :fit },
+]
+
+fn HabitScreen.dish_list(edit self, review: Review) {
+  var rows = List<Size>()
+  for row, outcome in review.outcomes {
+    if outcome.serving.order.recipe is not :sesame { rows.push(row) }
+  }
+
+  @selected = ui.table_list("habit dishes", columns, rows.size, @selected, (row, column) => {
+    ui.styled_text(
+      [cell(review.outcomes[rows[row]], @trial.outcomes[rows[row]], column)],
+      wraps: false,
+    )
+  })
+}
+
+fn cell(served: Outcome, replayed: Outcome, column: Size) -> Run {
+  order = served.serving.order
+  match column {
+    0 => run(words.clock(served.serving.time))
+    1 => run(order.dish)
+    2 => run(if order.recipe is :allergy { "allergic" } else { "" })
+    3 => specks_cell(served.amount)
+    _ if replayed.amount > served.amount =>
+      run("{words.specks(replayed.amount)} ▲ worse", palette.alarm)
+    else => specks_cell(replayed.amount)
+  }
+}
+
+fn specks_cell(amount: Size) -> Run {
+  run(words.specks(amount), if amount == 0 { palette.good } else { palette.warning })
+}
