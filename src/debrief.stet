@@ -34,6 +34,10 @@ pub fn Debrief.show(edit self) {
     if ui.is_pressed(:escape) { @rewind = none }
   } else if edit @habits is some(screen) {
     screen.show(@review)
+    if not screen.ticked().is_empty() and ui.is_pressed(:enter) {
+      @film = Film.of_habits(@review, screen.ticked())
+    }
+
     if ui.is_pressed(:escape) { @habits = none }
   } else {
     @summary()

@@ -1,8 +1,11 @@
-// Plays the shift forward with the sesame showing, as it was or with a suggested fix.
+// Plays the shift forward with the sesame showing, as it was, with a suggested fix or with habits.
 import extra/term_ui as ui
+import ./events { Remedy }
 import ./fixes { Suggestion }
+import ./habits { Habit }
 import ./palette { run }
 import ./picture { Picture }
+import ./rerun { Rerun }
 import ./review { Outcome, Review }
 import ./sesame { Levels }
 import ./words
@@ -17,7 +20,14 @@ const tally_columns = 25
 // One plate's story, told again with some fixes.
 type Retake { outcome: Outcome, changes: Suggestion }
 
-pub type Film { scene: Size = 0, last_scene: Size, is_playing: Bool = true, retake: Retake? = none }
+type Version = as_worked | with_fixes(Retake) | with_habits(Frozen<Rerun>)
+
+pub type Film {
+  scene: Size = 0,
+  last_scene: Size,
+  is_playing: Bool = true,
+  version: Version = :as_worked,
+}
 
 pub fn Film.of_shift(review: Review) -> Film { Film { last_scene: review.shift.scenes.size - 1 } }
 
@@ -26,40 +36,46 @@ pub fn Film.of_fixes(review: Review, outcome: Outcome, changes: Suggestion) -> F
   Film {
     scene: max(review.scene_after(changes[0].before) - scenes_before_a_fix, 0),
     last_scene: review.scene_after(outcome.serving.count - 1),
-    retake: Retake { outcome, changes },
+    version: :with_fixes(Retake { outcome, changes }),
+  }
+}
+
+pub fn Film.of_habits(review: Review, habits: [Habit]) -> Film {
+  Film {
+    ..Film.of_shift(review),
+    version: :with_habits(Frozen.of(Rerun.new(review.shift, habits))),
   }
 }
 
 fn Film.levels(self, review: Review) -> Levels {
   count = review.shift.scenes[@scene].count
-  retake = @retake else return sesame.replay(review.rules, review.effects[..count])
-  so_far = review.effects[..min(count, retake.outcome.serving.count)]
-  sesame.replay(review.rules, fixes.amend(so_far, retake.changes))
+  match @version {
+    :as_worked => sesame.replay(review.rules, review.effects[..count])
+    :with_fixes(retake) => {
+      so_far = review.effects[..min(count, retake.outcome.serving.count)]
+      sesame.replay(review.rules, fixes.amend(so_far, retake.changes))
+    }
+    :with_habits(rerun) => sesame.replay(review.rules, rerun.effects[..rerun.counts[count]])
+  }
+}
+
+fn Film.title(self) -> Text {
+  match @version {
+    :as_worked => "THE WHOLE SHIFT"
+    :with_fixes(_) => "THE SAME SHIFT, WITH THE FIX"
+    :with_habits(rerun) => "THE SAME SHIFT, WITH {words.habit_list(rerun.habits).upper_ascii()}"
+  }
 }
 
 pub fn Film.show(edit self, review: Review) {
   scene = review.shift.scenes[@scene]
   levels = @levels(review)
-  title = if @retake is none { "THE WHOLE SHIFT" } else { "THE SAME SHIFT, WITH THE FIX" }
-  ui.styled_text([run(" ▶ {title}  ", palette.title), run(words.clock(scene.kitchen.clock))])
+  ui.styled_text([run(" ▶ {@title()}  ", palette.title), run(words.clock(scene.kitchen.clock))])
   Picture { kitchen: scene.kitchen, levels }.show_beside(() => tally(levels))
   ui.column(height: :fill, padding: (1, 0), () => {
     ui.styled_text([run("Specks ", palette.muted)] + palette.legend())
     ui.separator()
-    if @retake is some(retake) {
-      for fix in retake.changes
-          .filter(change => change.before < scene.count)
-          .last_items(events_shown) {
-        timed_line(fix.time, "This time, you {words.remedy(fix.remedy)}.")
-      }
-
-      if @scene == @last_scene { verdict(retake.outcome, levels) }
-    } else {
-      for entry in review.shift.log[..scene.count].last_items(events_shown) {
-        timed_line(entry.time, words.event(entry.event))
-      }
-    }
-
+    @narrate(review, levels)
     ui.spacer()
     ui.styled_text(palette.key_row([
       ("Space", if @is_playing { "pause" } else { "play" }),
@@ -69,6 +85,35 @@ pub fn Film.show(edit self, review: Review) {
   })
 
   @handle_keys()
+}
+
+fn Film.narrate(self, review: Review, levels: Levels) {
+  so_far = review.shift.log[..review.shift.scenes[@scene].count]
+  match @version {
+    :as_worked => for entry in so_far.last_items(events_shown) {
+      timed_line(entry.time, words.event(entry.event))
+    }
+    :with_fixes(retake) => {
+      made = retake.changes.filter(fix => fix.before < so_far.size)
+      added_steps(made.map(fix => (fix.time, fix.remedy)))
+      if @scene == @last_scene { verdict(retake.outcome, levels) }
+    }
+    :with_habits(rerun) => {
+      var made = List<(Size, Remedy)>()
+      for before, steps in rerun.misses {
+        if before < so_far.size { made += steps.map(step => (so_far[before].time, step)) }
+      }
+
+      ui.label("The time that the added steps take is left out.", style: palette.muted)
+      added_steps(made)
+    }
+  }
+}
+
+fn added_steps(made: [(Size, Remedy)]) {
+  for (time, remedy) in made.last_items(events_shown) {
+    timed_line(time, "This time, you {words.remedy(remedy)}.")
+  }
 }
 
 fn Film.handle_keys(edit self) {

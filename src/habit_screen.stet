@@ -46,13 +46,19 @@ pub fn HabitScreen.show(edit self, review: Review) {
         "Your shift is replayed with the ticked habits. The time they take is left out.",
         style: palette.muted,
       )
-      ui.styled_text(palette.key_row([("1-4", "tick"), ("↑↓", "scroll"), ("Esc", "back")]))
+      ui.styled_text(@keys())
     })
   })
 
   for habit in Habit.all {
     if ui.is_pressed(:char(Char(u8('0' + habit.number)))) { @toggle(review, habit) }
   }
+}
+
+fn HabitScreen.keys(self) -> List<Run> {
+  var runs = palette.key_row([("1-4", "tick"), ("↑↓", "scroll")])
+  if not @ticked().is_empty() { runs += palette.key_row([("Enter", "watch them")]) }
+  runs + palette.key_row([("Esc", "back")])
 }
 
 fn HabitScreen.habit_row(self, habit: Habit) -> List<Run> {

@@ -1,8 +1,10 @@
 // Checks the rewind and the films against what the review worked out.
+import ./cases { Case }
 import ./helpers { hasty, nearly_careful, work }
 import ./lesson
 import ./palette
 import ./players { after_shift, down, left, right }
+import ./rerun { Rerun }
 import ./review { Review }
 import ./sesame
 import ./words
@@ -93,6 +95,54 @@ test "the film of a suggestion makes each of its changes in its turn, and ends c
 
   expect screen.contains("WITH THE FIX  11:04:30")
   expect screen.contains("Now plate 4 goes out with 0 specks, in place of 514.")
+}
+
+test "the film of habits names each added step as it comes, through the whole shift" {
+  var player = Case.hasty.played()
+  var screen = player.press("h\r")
+  expect screen.contains("WITH HABITS 1 AND 3  11:00:00") and not screen.contains("This time")
+  expect screen.contains("The time that the added steps take is left out.")
+
+  var named = List<Text>()
+  while screen.contains("Space pause") {
+    screen = player.watch(100ms)
+    for line in screen.lines().filter(shown => shown.contains("This time")) {
+      if named.has("{line.trim()}") { continue }
+      expect line.trim().first_bytes(8) < (screen.lines()[0].words().last() else "")
+      named.push(line.trim())
+    }
+  }
+
+  expect named[1..3] == [
+    "11:02:44 This time, you wash hands and red tray.",
+    "11:02:44 This time, you change your cloth.",
+  ]
+  expect ["wash hands", "change your cloth"].map(step => named.join("").count(step)) == [8, 2]
+  expect screen.contains("11:10:00")
+  expect player.press("\x1b").contains("1 [x]")
+}
+
+test "the film of habits counts the specks of the shift with just the ticked ones" {
+  worked = Case.hasty.shift()
+  replayed = Rerun.new(worked, [:wash_for_dishes, :scrub_pass])
+  var player = Case.hasty.played()
+  _ = player.press("h34\r")
+  for skips in 1..worked.scenes.size / 5 {
+    count = replayed.counts[worked.scenes[5 * skips].count]
+    levels = sesame.replay(lesson.standard.rules, replayed.effects[..count])
+    heaviest = levels.carriers().sorted_by(thing => -levels.on(thing)).first_items(14)
+    expect side_panel(player.press(right))[1..=heaviest.size]
+      == heaviest.map(thing => "{words.label(thing)} {levels.on(thing).with_commas()}")
+  }
+
+  expect player.press("").contains("This time, you scrub the pass counter.")
+  expect player.text_in(palette.heat(1000)).contains("∴")
+}
+
+test "with no habit ticked, there's no film" {
+  var player = Case.no_sesame.played()
+  expect player.press("h") == player.press("\r")
+  expect player.press("2\r").contains("WITH HABIT 2")
 }
 
 fn clock_on(screen: Str) -> Text {
