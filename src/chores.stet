@@ -163,7 +163,7 @@ fn choose_tray(kitchen: Kitchen, tray: Tray) -> Chore {
   :return_tray(tray)
 }
 
-fn has_room(kitchen: Kitchen) -> Bool {
+pub fn has_room(kitchen: Kitchen) -> Bool {
   kitchen.dishes_in(:carried).size
     < if kitchen.tray is none { hand_capacity } else { tray_capacity }
 }

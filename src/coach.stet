@@ -1,0 +1,96 @@
+// Plans a practice shift, one chore at a time, from what the helper can see.
+//
+// She keeps one tray, and takes it around one loop: STOVE, RETURNS, DIRTY, WASHER, CLEAN, PASS and
+// RACK. The plan never looks at where she stands, so it doesn't change just because she walks.
+import ./chores { Chore, carries_no_dish }
+import ./habits { Habit, Hygiene }
+import ./kitchen { Kitchen, max_mess }
+
+pub data Coach { habits: List<Habit>, hygiene: Hygiene = Hygiene {} }
+
+pub fn Coach.watch(edit self, chore: Chore) { @hygiene = @hygiene.after(chore) }
+
+// What to do now. If it's a habit's step, `job` is the chore that would have missed the habit.
+pub data Prompt { chore: Chore, job: Chore? = none }
+
+pub fn Coach.prompt(self, kitchen: Kitchen) -> Prompt {
+  job = @next_job(kitchen)
+  step = @hygiene.steps_for(@habits, kitchen, job).first() else return Prompt { chore: job }
+  Prompt { chore: :remedy(step), job }
+}
+
+const wipe_pass = Chore.wipe(:counter(:pass))
+
+// A counter with this much mess would probably stop the cook before her next time around.
+const some_mess = 2
+
+fn Coach.next_job(self, kitchen: Kitchen) -> Chore {
+  if kitchen.has_dish_in(:carried) { return job_with_load(kitchen) }
+  if kitchen.tray is none { return :take_tray(:red) }
+  if kitchen.has_dish_in(:at(:clean_side)) { return :pick_up(:clean_side) }
+  if kitchen.washer is :empty and kitchen.has_dish_in(:at(:dirty_side)) { return :start_washer }
+  if kitchen.mess(:pass) >= some_mess and @is_good_time_for_pass(kitchen) { return wipe_pass }
+  if is_time_for_prep(kitchen) { return :wipe(:counter(:prep)) }
+
+  // Unloading comes first, so that one wash can serve for the dishes and then for the pass.
+  if kitchen.washer is :finished { return :open_washer }
+  if kitchen.mess(:pass) >= max_mess { return wipe_pass }
+
+  // She waits for the clean load, since the cook needs it sooner than the next dirty one.
+  if kitchen.washer is :running(_) { return :wait }
+  if kitchen.has_dish_in(:at(:stove)) { return :pick_up(:stove) }
+  if kitchen.has_dish_in(:at(:hatch)) { return :pick_up(:hatch) }
+  :wait
+}
+
+// A wipe shouldn't cost a wash of its own, and a scrub fits into the wait for the washer.
+fn Coach.is_good_time_for_pass(self, kitchen: Kitchen) -> Bool {
+  if @habits.has(:scrub_pass) { return kitchen.washer is :running(_) }
+  @hygiene.has_washed_hands or not @habits.has(:wipe_pass_cleanly)
+}
+
+// It's done early while the washer runs, or just after the pass, which is beside it.
+fn is_time_for_prep(kitchen: Kitchen) -> Bool {
+  is_handy = kitchen.washer is :running(_) or kitchen.mess(:pass) == 0
+  kitchen.mess(:prep) >= if is_handy { some_mess } else { max_mess }
+}
+
+fn job_with_load(kitchen: Kitchen) -> Chore {
+  load = kitchen.dishes_in(:carried)
+  has_plate = load.any(dish => dish.thing is :plate(_))
+  if load.all(dish => not dish.is_dirty) {
+    return :put_down(if has_plate { :pass } else { :rack })
+  }
+
+  // Once she has plates, she doesn't turn back for one more.
+  if not has_plate and chores.has_room(kitchen) and kitchen.has_dish_in(:at(:hatch)) {
+    return :pick_up(:hatch)
+  }
+
+  :put_down(:dirty_side)
+}
+
+// The words of the "Next:" line. Only the place to go to is in capitals.
+pub fn Coach.line(self, kitchen: Kitchen) -> Text {
+  Prompt { chore, job } = @prompt(kitchen)
+  reason: Str = if job is some(:wipe(_)) { "wipe the pass" } else { "take clean dishes" }
+  match chore {
+    :take_tray(tray) => "take the {tray.name.upper_ascii()} tray, and keep it with you."
+    :pick_up(:stove) => "clear the pans from the STOVE."
+    :pick_up(:hatch) => "fetch the plates from RETURNS, through the door [+]."
+    :pick_up(_) => "take the dishes from the CLEAN side."
+    :put_down(:rack) => "take the clean pans through the door [+] to the RACK."
+    :put_down(:pass) => "set the clean plates out on the PASS."
+    :put_down(_) => "stack these on the DIRTY side of the washer."
+    :start_washer => "start the WASHER."
+    :open_washer => "open the WASHER."
+    :wipe(:counter(:prep)) => "wipe the PREP counter (c)."
+    :wipe(_) => "wipe the PASS (c)."
+    :remedy(:scrub(_)) => "scrub the PASS (x)."
+    :remedy(:change_cloth) => "get a fresh cloth from the LINEN, before you {reason}."
+    :remedy(_) => "wash your hands and tray at the SINK, before you {reason}."
+    :wait if kitchen.washer is :running(_) => "wait (z) by the WASHER until it stops."
+    :wait => "nothing's urgent, so wait (z)."
+    :step(_) | :open_door(_, _) | :return_tray(_) | :use_gel => panic("that's never a job")
+  }
+}
