@@ -32,21 +32,22 @@ fn Coach.next_job(self, kitchen: Kitchen) -> Chore {
   if kitchen.mess(:pass) >= some_mess and @is_good_time_for_pass(kitchen) { return wipe_pass }
   if is_time_for_prep(kitchen) { return :wipe(:counter(:prep)) }
 
-  // Unloading comes first, so that one wash can serve for the dishes and then for the pass.
+  // She sees a load through first, so that one wash serves for its dishes and then for the pass.
   if kitchen.washer is :finished { return :open_washer }
-  if kitchen.mess(:pass) >= max_mess { return wipe_pass }
-
-  // She waits for the clean load, since the cook needs it sooner than the next dirty one.
   if kitchen.washer is :running(_) { return :wait }
+  if kitchen.mess(:pass) >= max_mess { return wipe_pass }
   if kitchen.has_dish_in(:at(:stove)) { return :pick_up(:stove) }
   if kitchen.has_dish_in(:at(:hatch)) { return :pick_up(:hatch) }
   :wait
 }
 
-// A wipe shouldn't cost a wash of its own, and a scrub fits into the wait for the washer.
+// A wipe shares the wash for the dishes, if she has that habit. Any other slow step fits into the
+// wait for the washer.
 fn Coach.is_good_time_for_pass(self, kitchen: Kitchen) -> Bool {
-  if @habits.has(:scrub_pass) { return kitchen.washer is :running(_) }
-  @hygiene.has_washed_hands or not @habits.has(:wipe_pass_cleanly)
+  is_waiting = kitchen.washer is :running(_)
+  if @habits.has(:scrub_pass) { return is_waiting }
+  if @hygiene.has_washed_hands or not @habits.has(:wipe_pass_cleanly) { return true }
+  is_waiting and not @habits.has(:wash_for_dishes)
 }
 
 // It's done early while the washer runs, or just after the pass, which is beside it.

@@ -56,6 +56,13 @@ test "that holds however often she looks at the line, and with a few idle moment
   expect practice.worked.servings.size >= 10 and practice.affected() == 0
 }
 
+test "she isn't sent to wash just for the pass while a load is in the washer" {
+  coach = Coach { habits: one_and_three, hygiene: Hygiene { has_washed_hands: false } }
+  messy = Kitchen { tray: :red, pass_mess: max_mess }
+  expect coach.prompt(Kitchen { ..messy, washer: :running(30) }).chore is :wait
+  expect coach.line(messy) == "wash your hands and tray at the SINK, before you wipe the pass."
+}
+
 test "whatever she ticks, following the line misses none of it, and keeps up" {
   habits = each(all_sets)
   var practice = Practice.new(habits)
