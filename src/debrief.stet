@@ -3,25 +3,47 @@ import extra/term_ui as ui
 import extra/tui { Run }
 import ./film { Film }
 import ./habit_screen { HabitScreen }
+import ./habits { Habit }
 import ./palette { run }
 import ./review { Outcome, Review }
 import ./rewind { Rewind }
 import ./trials { Trial }
 import ./words
 
+// `plain` counts the sesame-free dishes among those that were served.
+pub data Score { affected: Size, plain: Size, served: Size }
+
+fn Score.of(review: Review) -> Score {
+  Score {
+    affected: review.outcomes.count(outcome => outcome.is_affected()),
+    plain: review.outcomes.count(outcome => outcome.serving.order.recipe is not :sesame),
+    served: review.outcomes.size,
+  }
+}
+
+fn Score.summary(self) -> Text { "{@affected} of {@plain} affected, {@served} served" }
+
 pub type Debrief {
   review: Frozen<Review>,
   recommended: Frozen<Trial>,
+  previous: Score?,  // Only a practice shift is compared with the one before it.
   selected: Size,
   rewind: Rewind? = none,
   habits: HabitScreen? = none,
   film: Film? = none,
 }
 
-pub fn Debrief.new(take review: Review) -> Debrief {
+pub fn Debrief.new(take review: Review, previous: Score?) -> Debrief {
   selected = review.outcomes.find_where(outcome => outcome.is_affected()) else 0
   recommended = Frozen.of(trials.recommend(review))
-  Debrief { review: Frozen.of(review), recommended, selected }
+  Debrief { review: Frozen.of(review), recommended, previous, selected }
+}
+
+pub fn Debrief.score(self) -> Score { Score.of(@review) }
+
+// This is empty unless the habits screen is showing.
+pub fn Debrief.ticked_habits(self) -> List<Habit> {
+  if @film is none and @habits is some(screen) { screen.ticked() } else { [] }
 }
 
 pub fn Debrief.show(edit self) {
@@ -59,7 +81,13 @@ fn Debrief.summary(edit self) {
   ui.column(height: :fill, gap: 1, padding: (1, 0), () => {
     ui.label("THE SHIFT IS OVER", style: palette.title)
     ui.styled_text(headline(@review))
-    ui.label(pace(@review), style: palette.muted)
+    ui.column(() => {
+      ui.label(pace(@review), style: palette.muted)
+      if @previous is some(previous) {
+        ui.text("Now: {@score().summary()}   Previous shift: {previous.summary()}")
+      }
+    })
+
     @dish_list()
     ui.column(() => {
       ui.label(habit_verdict(@review, @recommended), style: palette.title)
@@ -84,7 +112,7 @@ fn Debrief.summary(edit self) {
 }
 
 fn habit_verdict(review: Review, recommended: Trial) -> Text {
-  affected = review.outcomes.count(outcome => outcome.is_affected())
+  affected = Score.of(review).affected
   if affected == 0 { return "No habit was needed." }
   if recommended.habits.is_empty() { return "Habits wouldn't have helped." }
   saved = recommended.kept_clean(review)
@@ -94,7 +122,7 @@ fn habit_verdict(review: Review, recommended: Trial) -> Text {
 }
 
 fn headline(review: Review) -> List<Run> {
-  plain = review.outcomes.count(outcome => outcome.serving.order.recipe is not :sesame)
+  plain = Score.of(review).plain
   affected = review.outcomes.filter(outcome => outcome.is_affected())
   if plain == 0 {
     return [run("No sesame-free dish went out, so there's no plate to judge.")]

@@ -57,7 +57,10 @@ pub fn HabitScreen.show(edit self, review: Review) {
 
 fn HabitScreen.keys(self) -> List<Run> {
   var runs = palette.key_row([("1-4", "tick"), ("↑↓", "scroll")])
-  if not @ticked().is_empty() { runs += palette.key_row([("Enter", "watch them")]) }
+  if not @ticked().is_empty() {
+    runs += palette.key_row([("Enter", "watch them"), ("p", "practice them")])
+  }
+
   runs + palette.key_row([("Esc", "back")])
 }
 

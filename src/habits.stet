@@ -4,11 +4,11 @@ import ./events { Remedy }
 import ./kitchen { Kitchen }
 import ./shift { Scene }
 
-pub table Habit      | number: Size | title: Str {
-  wash_for_dishes    | 1            | "Wash before taking clean dishes"
-  wash_for_storeroom | 2            | "Wash before entering the storeroom"
-  wipe_pass_cleanly  | 3            | "Wipe the pass with washed hands and a fresh cloth"
-  scrub_pass         | 4            | "Scrub the pass instead of wiping it"
+pub table Habit      | number: Size | label: Str              | title: Str {
+  wash_for_dishes    | 1            | "wash for clean dishes" | "Wash before taking clean dishes"
+  wash_for_storeroom | 2            | "wash for storeroom"    | "Wash before entering the storeroom"
+  wipe_pass_cleanly  | 3            | "careful wipe"          | "Wipe the pass with washed hands and a fresh cloth"
+  scrub_pass         | 4            | "scrub pass"            | "Scrub the pass instead of wiping it"
 }
 
 // Each set, including none, with its habits in order.

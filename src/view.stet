@@ -1,7 +1,8 @@
 // Which screen is showing, and the keys that work on all of them.
 import extra/term_ui as ui
 import ./chores
-import ./debrief { Debrief }
+import ./coach { Coach }
+import ./debrief { Debrief, Score }
 import ./lesson { Lesson }
 import ./palette { run }
 import ./review { Review }
@@ -16,11 +17,15 @@ table Question | text: Str {
   quit         | "Quit? Nothing is saved."
   finish       | "Finish the shift now?"
   restart      | "Leave this review and start a new shift?"
+  practice     | "Leave this review and start a practice shift?"
 }
 
-type Stage = working(Work) | reviewing(Debrief)
+// A practice shift keeps the score of the one before it, for its own review.
+type Stage = working(Work, Score?) | reviewing(Debrief)
 
-fn fresh_shift(lesson: Lesson) -> Stage { :working(Work { shift: Shift.new(lesson.service) }) }
+fn fresh_shift(lesson: Lesson) -> Stage {
+  :working(Work { shift: Shift.new(lesson.service) }, none)
+}
 
 pub type App { lesson: Lesson, stage: Stage, shows_help: Bool = true, question: Question? = none }
 
@@ -45,23 +50,33 @@ pub fn App.show(edit self) {
 
 fn App.show_stage(edit self) {
   match edit @stage {
-    :working(work) => {
+    :working(work, _) => {
       work.show()
       if ui.is_pressed(:char('f')) { @question = :finish }
     }
     :reviewing(debrief) => {
       debrief.show()
       if ui.is_pressed(:char('n')) { @question = :restart }
+      if not debrief.ticked_habits().is_empty() and ui.is_pressed(:char('p')) {
+        @question = :practice
+      }
     }
   }
 
-  if @stage is :working(work) and work.shift.is_over() { @finish_shift() }
+  if @stage is :working(work, _) and work.shift.is_over() { @finish_shift() }
 }
 
 // This is where the shift first meets the rules.
 fn App.finish_shift(edit self) {
-  if @stage is :working(work) {
-    @stage = :reviewing(Debrief.new(Review.new(@lesson.rules, work.shift)))
+  if @stage is :working(work, previous) {
+    @stage = :reviewing(Debrief.new(Review.new(@lesson.rules, work.shift), previous))
+  }
+}
+
+fn App.start_practice(edit self) {
+  if @stage is :reviewing(debrief) {
+    coach = Coach { habits: debrief.ticked_habits() }
+    @stage = :working(Work { shift: Shift.new(@lesson.service), coach }, debrief.score())
   }
 }
 
@@ -73,6 +88,7 @@ fn App.ask(edit self, question: Question) {
         :quit => ui.quit()
         :finish => @finish_shift()
         :restart => @stage = fresh_shift(@lesson)
+        :practice => @start_practice()
       }
     }
 

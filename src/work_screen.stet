@@ -2,6 +2,7 @@
 import extra/term_ui as ui
 import extra/tui { Key, Run }
 import ./chores { Command }
+import ./coach { Coach }
 import ./cook { Need }
 import ./kitchen { Kitchen }
 import ./palette { run }
@@ -9,7 +10,8 @@ import ./picture { Picture }
 import ./shift { Shift }
 import ./words
 
-pub data Work { shift: Shift, notice: Run = run("") }
+// Only a practice shift has a coach.
+pub data Work { shift: Shift, coach: Coach? = none, notice: Run = run("") }
 
 const bindings: List<(Key, Command)> = [
   (:up, :go(:up)),
@@ -36,6 +38,7 @@ fn Work.obey(edit self, command: Command) {
     return
   }
 
+  if edit @coach is some(coach) { coach.watch(chore) }
   if @shift.servings.get(served) is some(serving) {
     @notice = run("Ding! {serving.order.dish} goes out.", palette.good)
   } else if chore is not :step(_) {
@@ -53,8 +56,7 @@ pub fn Work.show(edit self) {
     ui.separator()
     ui.styled_text([@notice], wraps: false)
     ui.styled_text(offers(@shift.kitchen), wraps: false)
-    ui.label("")
-    ui.styled_text([run("Next: ", palette.muted), run(next_job(@shift.kitchen))])
+    @guidance()
     ui.spacer()
     ui.styled_text(palette.key_row([
       ("Arrows/wasd", "walk"),
@@ -68,6 +70,17 @@ pub fn Work.show(edit self) {
   for (key, command) in bindings {
     if not @shift.is_over() and ui.is_pressed(key) { @obey(command) }
   }
+}
+
+fn Work.guidance(self) {
+  (habits, next): (Text, Text) = match @coach {
+    some(coach) =>
+      ("Practice: {coach.habits.map(habit => habit.label).join(", ")}", coach.line(@shift.kitchen))
+    none => ("", next_job(@shift.kitchen))
+  }
+
+  ui.label(habits, style: palette.muted)
+  ui.styled_text([run("Next: ", palette.muted), run(next)])
 }
 
 fn Work.header(self) {
