@@ -3,6 +3,7 @@ import extra/term_ui as ui
 import ./chores
 import ./coach { Coach }
 import ./debrief { Debrief, Score }
+import ./habits { Habit }
 import ./lesson { Lesson }
 import ./palette { run }
 import ./review { Review }
@@ -27,7 +28,9 @@ fn fresh_shift(lesson: Lesson) -> Stage {
   :working(Work { shift: Shift.new(lesson.service) }, none)
 }
 
-pub type App { lesson: Lesson, stage: Stage, shows_help: Bool = true, question: Question? = none }
+type HelpPage = shift | habits
+
+pub type App { lesson: Lesson, stage: Stage, help: HelpPage? = :shift, question: Question? = none }
 
 pub fn App.new(lesson: Lesson) -> App { App { lesson, stage: fresh_shift(lesson) } }
 
@@ -35,12 +38,16 @@ pub fn App.show(edit self) {
   ui.with_size((columns, rows) => ui.column(height: :fill, style: palette.page, () => {
     if columns < min_columns or rows < min_rows {
       ui.text("Please enlarge the terminal to {min_columns} by {min_rows}, or press q to quit.")
-    } else if @shows_help {
-      briefing()
-      if ui.is_pressed(:enter) or ui.is_pressed(:escape) { @shows_help = false }
+    } else if @help is some(page) {
+      if page is :shift { briefing() } else { habit_briefing() }
+      if ui.is_pressed(:char('h')) {
+        @help = if page is :shift { :habits } else { :shift }
+      }
+
+      if ui.is_pressed(:enter) or ui.is_pressed(:escape) { @help = none }
     } else {
       @show_stage()
-      if ui.is_pressed(:char('?')) { @shows_help = true }
+      if ui.is_pressed(:char('?')) { @help = :shift }
     }
   }))
 
@@ -115,7 +122,7 @@ fn briefing() {
   ui.column(height: :fill, gap: 1, padding: (1, 0), () => {
     ui.label("WHAT YOUR HANDS CARRIED", style: palette.title)
     ui.text(
-      "You're the new dishwasher. Some of today's dishes are made with sesame, and it can cling to anything that you touch. You won't see it. When the shift is over, you'll find out where it went."
+      "You're the new dishwasher. Some of today's dishes are made with sesame, and it can cling to anything that you touch. You won't see it. When the shift is over, you'll find out where it went, and which habits would have stopped it. Then you can practice them."
     )
     glossary(duties)
     ui.text(
@@ -123,7 +130,35 @@ fn briefing() {
     )
     glossary(controls)
     ui.spacer()
-    ui.styled_text(palette.key_row([("Enter", "carry on"), ("q", "quit")]))
+    ui.styled_text(palette.key_row([("Enter", "carry on"), ("h", "about habits"), ("q", "quit")]))
+  })
+}
+
+const habit_controls: List<(Text, Text)> = [
+  ("h", "on the list of dishes shows how often you missed each habit."),
+  ("1 to 4", "tick habits there, and replay your shift with them."),
+  ("Enter", "plays that replay in color. The time that habits take is left out."),
+  ("p", "starts a practice shift. Its \"Next:\" line plans your trips, and"),
+  ("", "reminds you of the ticked habits. It never stops you."),
+]
+
+fn habit_briefing() {
+  ui.column(height: :fill, gap: 1, padding: (1, 0), () => {
+    ui.label("FOUR HABITS", style: palette.title)
+    glossary(Habit.all.map(habit => ("{habit.number}", "{habit.title}.")))
+    ui.text(
+      "Your hands are washed from the start or a wash at the SINK, until they touch anything but a clean dish or the storeroom door. Gel doesn't count. Your cloth is fresh from the start or a change, until it wipes anything. You can't miss habit 1 or 2 while you're holding dishes."
+    )
+    ui.text(
+      "After a shift, the habits that would have helped most are recommended, allergy dishes first. They never put sesame in a dish that was clean."
+    )
+    glossary(habit_controls)
+    ui.spacer()
+    ui.styled_text(palette.key_row([
+      ("Enter", "carry on"),
+      ("h", "about the shift"),
+      ("q", "quit"),
+    ]))
   })
 }
 

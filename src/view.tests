@@ -10,6 +10,18 @@ test "the briefing comes first, and can be read again without losing the shift" 
   expect player.press("\r").contains("11:00:05")
 }
 
+test "the briefing's second page explains the habits, and both pages fit" {
+  var player = Player.new()
+  first = player.press("")
+  second = player.press("h")
+  expect first.contains("which takes longer.") and first.contains("h about habits")
+  expect Habit.all.all(habit => second.contains("{habit.number} {habit.title}."))
+  expect second.contains("It never stops you.") and second.contains("h about the shift")
+  expect not first.contains("…") and not second.contains("…")
+  expect player.press("h") == first
+  expect player.press("h\r").contains("10:00 left") and player.press("?") == first
+}
+
 test "the screen says what Space would do, what it did, and why it can't" {
   var player = Player.new()
   expect player.press("\r\x1b[Aaaa").contains("Space pick up dirty pans 3s")
