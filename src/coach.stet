@@ -14,6 +14,22 @@ pub fn Coach.watch(edit self, chore: Chore) { @hygiene = @hygiene.after(chore) }
 pub data Prompt { chore: Chore, job: Chore? = none }
 
 pub fn Coach.prompt(self, kitchen: Kitchen) -> Prompt {
+  // She's never sent to do what a ticked habit is there to prevent.
+  spec is_washed = @hygiene.has_washed_hands
+  claim match result.chore {
+    :pick_up(:clean_side) => is_washed or not @habits.has(:wash_for_dishes)
+    :wipe(:counter(:pass)) => not @habits.has(:scrub_pass)
+      and (is_washed and @hygiene.has_fresh_cloth or not @habits.has(:wipe_pass_cleanly))
+    else => true
+  }
+
+  // She's sent into the storeroom only with washed hands, or with dishes to put away.
+  claim if result.chore is :remedy(:change_cloth) { is_washed }
+  claim if result.chore is :put_down(:rack) { not carries_no_dish(kitchen) }
+
+  // A habit's step is one that her hands are free for.
+  claim if result.chore is :remedy(remedy) { chores.is_free_for(kitchen, remedy) }
+
   job = @next_job(kitchen)
   step = @hygiene.steps_for(@habits, kitchen, job).first() else return Prompt { chore: job }
   Prompt { chore: :remedy(step), job }

@@ -26,6 +26,11 @@ pub fn HabitScreen.new(review: Review, recommended: Frozen<Trial>) -> HabitScree
 pub fn HabitScreen.ticked(self) -> [Habit] { @trial.habits }
 
 fn HabitScreen.toggle(edit self, review: Review, habit: Habit) {
+  claim @trial.is_replay_of(review)
+  claim every other in Habit.all {
+    @trial.habits.has(other) == ((old @trial).habits.has(other) != (other == habit))
+  }
+
   ticked = Habit.all.filter(other => @ticked().has(other) != (other == habit))
   @trial = Frozen.of(Trial.new(review, ticked))
 }

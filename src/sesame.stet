@@ -115,8 +115,17 @@ pub fn readings(rules: Rules, effects: [Effect], probes: [Probe]) -> List<Size> 
   }
 
   var levels = Levels {}, done = 0, amounts = List<Size>()
-  for probe in probes {
+  for taken, probe in probes {
+    invariant done == if taken == 0 { 0 } else { probes[taken - 1].count }
+    invariant every thing: Thing { levels.on(thing) == specks(rules, effects, done, thing) }
+    invariant amounts.size == taken and every i in 0..taken {
+      amounts[i] == specks(rules, effects, probes[i].count, probes[i].thing)
+    }
+
     while done < probe.count {
+      invariant done <= probe.count
+      invariant every thing: Thing { levels.on(thing) == specks(rules, effects, done, thing) }
+
       levels.apply(rules, effects[done])
       done += 1
     }

@@ -16,12 +16,16 @@ spec fn specks_with(review: Review, habits: [Habit], serving: Serving) -> Int {
   specks(review.rules, retold(log, habits, misses, log.size), moment, serving.plate)
 }
 
-pub fn Trial.new(review: Review, habits: [Habit]) -> Trial {
-  claim result.habits == habits and result.outcomes.size == review.outcomes.size
-  claim every i, served in review.outcomes {
-    result.outcomes[i].serving == served.serving
-      and result.outcomes[i].amount == specks_with(review, habits, served.serving)
+// Each of the trial's results comes from replaying this review's shift with the trial's habits.
+pub spec fn Trial.is_replay_of(self, review: Review) -> Bool {
+  @outcomes.size == review.outcomes.size and every i, served in review.outcomes {
+    @outcomes[i].serving == served.serving
+      and @outcomes[i].amount == specks_with(review, @habits, served.serving)
   }
+}
+
+pub fn Trial.new(review: Review, habits: [Habit]) -> Trial {
+  claim result.habits == habits and result.is_replay_of(review)
 
   replayed = Rerun.new(review.shift, habits)
   servings = review.shift.servings
@@ -34,6 +38,11 @@ pub fn Trial.new(review: Review, habits: [Habit]) -> Trial {
 }
 
 fn Trial.is_harmless(self, review: Review) -> Bool {
+  require @outcomes.size == review.outcomes.size
+
+  claim result
+    == every i, served in review.outcomes { served.is_affected() or not @outcomes[i].is_affected() }
+
   for i, served in review.outcomes {
     if @outcomes[i].is_affected() and not served.is_affected() { return false }
   }
@@ -54,9 +63,7 @@ fn Trial.rank(self) -> (Size, Size, Int, Size, List<Size>) {
 }
 
 pub fn recommend(review: Review) -> Trial {
-  claim every i, served in review.outcomes {
-    result.outcomes[i].amount == specks_with(review, result.habits, served.serving)
-  }
+  claim result.is_replay_of(review)
 
   // Recommended habits never put sesame in a dish that was clean.
   claim every served in review.outcomes {
@@ -65,8 +72,16 @@ pub fn recommend(review: Review) -> Trial {
     }
   }
 
-  harmless =
-    all_sets.map(habits => Trial.new(review, habits)).filter(trial => trial.is_harmless(review))
+  best_of(review, all_sets.map(habits => Trial.new(review, habits)))
+}
+
+fn best_of(review: Review, tried: [Trial]) -> Trial {
+  claim tried.has(result) and result.is_harmless(review)
+  claim every other in tried {
+    not other.is_harmless(review) or result.rank() <= other.rank()
+  }
+
+  harmless = tried.filter(trial => trial.is_harmless(review))
   harmless.min_by(trial => trial.rank()) else panic("having no habits changes nothing")
 }
 
