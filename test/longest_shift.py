@@ -1,6 +1,6 @@
 #!/usr/bin/env python3
 # Works the longest shift that the rules allow, with the most sesame and the most orders, in the
-# built program, PROGRAM. Then it follows one of the last plates backward.
+# built program, PROGRAM. Then it follows one of the last plates backward, and tries the habits.
 import fcntl, os, pty, select, struct, subprocess, tempfile, termios, time
 
 # One trip around the kitchen, from beside the red tray and back. It takes over two minutes.
@@ -8,7 +8,7 @@ ROUND = (
     " wwwaaa sssssssddddddddddsd waaas aaaa wwwwa wwwwcdddcssaasssaaaaa wd ssssdd aa "
     "wwwwwwwwdddddd sddddwd saaasaaaasa "
 )
-END, UP, REDRAW = "\x1b[F", "\x1b[A", "\x0c"
+END, UP, ESCAPE, REDRAW = "\x1b[F", "\x1b[A", "\x1b", "\x0c"
 
 # Cleaning barely works, so the chains reach far back and the search for a fix runs to its end.
 rules = ["shift 480 minutes", "orders every 1 second", "order sesame Halva", "order allergy Soup"]
@@ -50,6 +50,15 @@ try:
     started = time.monotonic()
     press("\r" + UP + "\r", "No wash or change of cloth")  # One of the last two dishes is the soup.
     print(f"the search took {time.monotonic() - started:.1f} s")
+
+    started = time.monotonic()
+    press(ESCAPE, "THE SHIFT IS OVER")
+    press("h1234", "HABITS FOR THE WHOLE SHIFT")
+    press("1" + END, "18:59")
+    press("\r", "THE SAME SHIFT, WITH HABIT")
+    press(ESCAPE, "HABITS FOR THE WHOLE SHIFT")
+    press("py", "take the RED tray")
+    print(f"the habits took {time.monotonic() - started:.1f} s")
     press("qy", "\x1b[?1049l")  # This leaves the full screen.
     assert child.wait(10) == 0
 finally:
