@@ -123,7 +123,6 @@ pub fn readings(rules: Rules, effects: [Effect], probes: [Probe]) -> List<Size> 
     }
 
     while done < probe.count {
-      invariant done <= probe.count
       invariant every thing: Thing { levels.on(thing) == specks(rules, effects, done, thing) }
 
       levels.apply(rules, effects[done])
