@@ -1,11 +1,7 @@
 # Notes
 
 ## Open questions
-- Should a recommendation be ruled out if it adds sesame to a dish that was affected anyway? Here it
-  isn't, since the owner's rule protects only clean dishes. The habits screen marks that dish as worse.
-- Should practice have a job for habit 2? The "Next:" line sends you into the storeroom only with
-  dishes, or for habit 3's cloth after a wash. So habit 2 never gets a step of its own, and is only
-  named, with the other ticked habits, in the row above that line.
+None.
 
 ## Rules that must always hold
 1. Every trace has an unbroken, time-ordered list of contacts back to its source.
@@ -50,9 +46,11 @@
   fresh cloth, leaves your hands unwashed. Holding a tray, scrubbing, changing the cloth and using
   gel leave them as they were. A sink wash counts however weak the soap is.
 - Between sets of habits that tie, the lowest numbers are compared in order, so 1 and 4 beat 2 and 3.
+- Recommended habits may add specks to a dish that was affected anyway. It's marked as worse.
 - The habits screen starts from the recommended ticks each time that it's opened.
 - In practice, the "Next:" line has you keep one tray all shift. It cleans a counter before the cook
   has to stop if that's handy, and never sends you to the SINK or the LINEN but for a ticked habit.
+- Habit 2 has no job in practice. It's only named, with the other ticked habits, above that line.
 - A practice shift is compared with the shift whose review started it, which may be a practice too.
 - A rules file is refused, with its line, for a repeated rule or one that could never apply here.
   A shift lasts 1 to 480 minutes, orders are 1 to 3,600 seconds apart, and a source leaves at most
