@@ -60,9 +60,8 @@ pub fn Case.shift(self) -> Shift {
   worked
 }
 
-// Types the keys, and finishes the shift if they didn't.
 pub fn Case.played(self) -> Player {
   var player = Player.new(@lesson())
-  if not player.press("\r" + @keys()).contains("THE SHIFT IS OVER") { _ = player.press("fy") }
+  _ = player.work("\r" + @keys())
   player
 }

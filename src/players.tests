@@ -2,6 +2,7 @@
 import extra/term_ui as ui
 import extra/tui { Frame }
 import ./chores
+import ./habits { Habit }
 import ./helpers { Errand }
 import ./lesson { Lesson }
 import ./view { App }
@@ -46,6 +47,38 @@ pub fn after_shift(round: [Errand], loaded: Lesson = lesson.standard) -> Player 
     "\r" + helpers.commands_for(round, loaded.service).map(command => key_for(command)).join("")
   )
   player
+}
+
+// Types a shift's keys, and finishes it if they didn't. Returns the list of dishes.
+pub fn Player.work(edit self, keys: Str) -> Text {
+  screen = @press(keys)
+  if screen.contains("THE SHIFT IS OVER") { screen } else { @press("fy") }
+}
+
+// Finishes the first shift at once, and starts to practice these habits.
+pub fn practicing(habits: [Habit], loaded: Lesson = lesson.standard) -> Player {
+  var player = Player.new(loaded)
+  _ = player.press("\rfyh" + habits.map(habit => "{habit.number}").join("") + "py")
+  player
+}
+
+// The numbers of the habits that have each thing on their row of the habits screen.
+pub data Marks { ticked: List<Size> = [], practiced: List<Size> = [], recommended: List<Size> = [] }
+
+pub fn marks_on(screen: Str) -> Marks {
+  Marks {
+    ticked: habits_with("[x]", screen),
+    practiced: habits_with("practiced", screen),
+    recommended: habits_with("recommended", screen),
+  }
+}
+
+fn habits_with(mark: Str, screen: Str) -> List<Size> {
+  Habit.all.map(habit => habit.number).filter(number => {
+    row = screen.lines().first_where(line => line.starts_with(" {number} ["))
+      else panic("this isn't the habits screen")
+    row.contains(mark)
+  })
 }
 
 pub fn Player.watch(edit self, time: Duration) -> Text {

@@ -1,27 +1,8 @@
 // Plays practice shifts by their keys.
 import ./cases { Case }
 import ./habits { Habit, count_misses }
-import ./lesson
-import ./players { Player, key_for }
-import ./pupils
-import ./shift { Shift }
-
-fn next_line(screen: Str) -> Text {
-  (_, some(rest)) = screen.cut_text("Next: ") else panic("this isn't the shift")
-  rest.cut('\n').0
-}
-
-// Does just what the screen says until the shift is over. Returns the same shift, worked alongside.
-fn obey(edit player: Player) -> Shift {
-  var worked = Shift.new(lesson.standard.service), screen = player.press("")
-  while not worked.is_over() {
-    command = pupils.commands_for(next_line(screen), worked.kitchen.spot)[0]
-    _ = worked.act(command) catch e { panic("refused: {e}") }
-    screen = player.press(key_for(command))
-  }
-
-  worked
-}
+import ./players { Player }
+import ./pupils { obey }
 
 test "practice that's followed serves at least 10 with none affected, and is compared" {
   (ticks, served) = each(("", 12), ("24", 11))

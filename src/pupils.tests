@@ -2,6 +2,9 @@
 import ./chores { Command }
 import ./floor { Spot, Station }
 import ./helpers { way_to }
+import ./lesson
+import ./players { Player, key_for }
+import ./shift { Shift }
 
 // The walk to the place that's in capitals, and then the key to press there.
 pub fn commands_for(line: Str, spot: Spot) -> List<Command> {
@@ -20,4 +23,21 @@ pub fn commands_for(line: Str, spot: Spot) -> List<Command> {
     [station] => way_to(spot, station) + [key]
     else => panic("'{line}' names two places")
   }
+}
+
+fn next_line(screen: Str) -> Text {
+  (_, some(rest)) = screen.cut_text("Next: ") else panic("this isn't the shift")
+  rest.cut('\n').0
+}
+
+// Does just what the screen says until the shift is over. Returns the same shift, worked alongside.
+pub fn obey(edit player: Player) -> Shift {
+  var worked = Shift.new(lesson.standard.service), screen = player.press("")
+  while not worked.is_over() {
+    command = commands_for(next_line(screen), worked.kitchen.spot)[0]
+    _ = worked.act(command) catch e { panic("refused: {e}") }
+    screen = player.press(key_for(command))
+  }
+
+  worked
 }
