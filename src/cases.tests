@@ -49,8 +49,10 @@ const commands: List<Command> = [
   :wait,
 ]
 
-pub fn Case.shift(self) -> Shift {
-  var worked = Shift.new(@lesson().service)
+pub fn Case.shift(self) -> Shift { @shift_under(@lesson()) }
+
+pub fn Case.shift_under(self, loaded: Lesson) -> Shift {
+  var worked = Shift.new(loaded.service)
   for key in @keys().chars {
     if worked.is_over() { break }
     command = commands.first_where(one => key_for(one) == "{key}") else panic("no key {key}")

@@ -1,7 +1,12 @@
 // What the habits screen starts with after a practice shift, and where that leads.
 import ./cases { Case }
+import ./habits { Habit, all_sets }
+import ./lesson
 import ./players { Marks, Player, marks_on, practicing }
 import ./pupils { obey }
+import ./review { Review }
+import ./trials { Trial, recommend }
+import ./words
 
 // Takes the short shift's advice, which is habit 1 alone, and follows that practice to its end.
 fn after_first_advice() -> Player {
@@ -63,4 +68,70 @@ test "practiced habits stay ticked when the washer is to blame" {
   _ = obey(edit player)
   expect player.press("").contains("Now: 7 of 8 affected")
   expect marks_on(player.press("h")) == Marks { ticked: [1, 3], practiced: [1, 3] }
+}
+
+test "whichever habits she practices first, her second practice has none affected" {
+  set_time_limit(120s)
+  var player = practicing(each(all_sets[1..]))
+  _ = obey(edit player)
+  _ = player.press("hpy")
+  expect obey(edit player).servings.size >= 10
+  expect player.press("").contains("Every sesame-free dish that went out was clean.")
+}
+
+// How she spends a shift, and what she does on the habits screen afterward.
+data Round { work: Case, toggles: List<Habit>, is_next_ordinary: Bool }
+
+fn numbers(habits: [Habit]) -> List<Size> { habits.map(habit => habit.number) }
+
+// The screen has just these marks, and the specks of a replay with the habits that are ticked.
+fn check_screen(screen: Str, review: Review, ticked: [Habit], practiced: [Habit]) {
+  expect marks_on(screen) == Marks {
+    ticked: numbers(ticked),
+    practiced: numbers(practiced),
+    recommended: numbers(recommend(review).habits),
+  }
+
+  expect not screen.contains("…") and screen.contains("Esc back")
+
+  rows = screen.lines().filter(line => line.starts_with(" 11:"))
+  replayed = Trial.new(review, ticked).outcomes
+    .filter(outcome => outcome.serving.order.recipe is not :sesame)
+  expect rows.size == replayed.size
+  for i, row in rows {
+    expect row.trim_suffix(" ▲ worse").ends_with(" {words.specks(replayed[i].amount)}")
+  }
+}
+
+test "over any run of shifts, a practiced habit is dropped only if she unticks it" (
+  rounds: List<Round>,
+) {
+  set_time_limit(120s)
+  var player = Player.new(), practiced = List<Habit>()
+  _ = player.press("\r")
+  for round in rounds.first_items(4) {
+    _ = player.work(round.work.keys())
+    review = Review.new(lesson.standard.rules, round.work.shift_under(lesson.standard))
+    recommended = recommend(review).habits
+    var ticked = Habit.all.filter(habit => practiced.has(habit) or recommended.has(habit))
+    opened = player.press("h")
+    check_screen(opened, review, ticked, practiced)
+
+    keys = round.toggles.map(habit => "{habit.number}").join("")
+    _ = player.press(keys + "\x1b")
+    expect player.press("h") == opened
+    ticked = Habit.all.filter(
+      habit => ticked.has(habit) == (round.toggles.count(other => other == habit) % 2 == 0)
+    )
+    check_screen(player.press(keys), review, ticked, practiced)
+
+    if round.is_next_ordinary or ticked.is_empty() {
+      expect not player.press("ny").contains("Practice")
+      practiced = []
+    } else {
+      labels = ticked.map(habit => habit.label).join(", ")
+      expect player.press("py").contains("Practice: {labels}\n")
+      practiced = ticked
+    }
+  }
 }
