@@ -15,6 +15,9 @@ None.
 9. Recommended habits never put sesame in a dish that was clean.
 10. With the built-in rules, and either habits 1 and 3 or all four, doing just what the "Next:" line
     says in practice serves at least 10 dishes, with none affected.
+11. A habit that I just practiced is dropped from my next practice only if I untick it.
+12. With the built-in rules, whichever habits I practice first, following the "Next:" line and then
+    the starting ticks gives a shift with none affected by my second practice.
 
 ## Other rules that a user would notice
 - The clock moves only when you act. A step takes 1 second, a wipe 3, and a wash or a scrub 20.
@@ -47,7 +50,6 @@ None.
   gel leave them as they were. A sink wash counts however weak the soap is.
 - Between sets of habits that tie, the lowest numbers are compared in order, so 1 and 4 beat 2 and 3.
 - Recommended habits may add specks to a dish that was affected anyway. It's marked as worse.
-- The habits screen starts from the recommended ticks each time that it's opened.
 - In practice, the "Next:" line has you keep one tray all shift. It cleans a counter before the cook
   has to stop if that's handy, and never sends you to the SINK or the LINEN but for a ticked habit.
 - Habit 2 has no job in practice. It's only named, with the other ticked habits, above that line.

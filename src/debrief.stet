@@ -25,6 +25,7 @@ fn Score.summary(self) -> Text { "{@affected} of {@plain} affected, {@served} se
 
 pub type Debrief {
   review: Frozen<Review>,
+  practiced: List<Habit>,  // This is empty after an ordinary shift.
   recommended: Frozen<Trial>,
   previous: Score?,  // Only a practice shift is compared with the one before it.
   selected: Size,
@@ -33,10 +34,10 @@ pub type Debrief {
   film: Film? = none,
 }
 
-pub fn Debrief.new(take review: Review, previous: Score?) -> Debrief {
+pub fn Debrief.new(take review: Review, practiced: [Habit], previous: Score?) -> Debrief {
   selected = review.outcomes.find_where(outcome => outcome.is_affected()) else 0
   recommended = Frozen.of(trials.recommend(review))
-  Debrief { review: Frozen.of(review), recommended, previous, selected }
+  Debrief { review: Frozen.of(review), practiced, recommended, previous, selected }
 }
 
 pub fn Debrief.score(self) -> Score { Score.of(@review) }
@@ -68,7 +69,9 @@ pub fn Debrief.show(edit self) {
     }
 
     if ui.is_pressed(:char('v')) { @film = Film.of_shift(@review) }
-    if ui.is_pressed(:char('h')) { @habits = HabitScreen.new(@review, @recommended) }
+    if ui.is_pressed(:char('h')) {
+      @habits = HabitScreen.new(@review, @practiced, @recommended.habits)
+    }
   }
 }
 

@@ -10,16 +10,20 @@ import ./words
 // The ticks are the trial's own habits, so they can't disagree with the specks that are shown.
 pub type HabitScreen {
   miss_counts: List<Size>,
+  practiced: List<Habit>,
   recommended: List<Habit>,
   trial: Frozen<Trial>,
   selected: Size = 0,
 }
 
-pub fn HabitScreen.new(review: Review, recommended: Frozen<Trial>) -> HabitScreen {
+// A habit that she kept to has no misses and isn't recommended, but she still needs it.
+pub fn HabitScreen.new(review: Review, practiced: [Habit], recommended: [Habit]) -> HabitScreen {
+  ticked = Habit.all.filter(habit => practiced.has(habit) or recommended.has(habit))
   HabitScreen {
     miss_counts: Habit.all.map(habit => count_misses(review.shift.scenes, habit)),
-    recommended: recommended.habits,
-    trial: recommended,
+    practiced,
+    recommended,
+    trial: Frozen.of(Trial.new(review, ticked)),
   }
 }
 
@@ -35,16 +39,10 @@ fn HabitScreen.toggle(edit self, review: Review, habit: Habit) {
   @trial = Frozen.of(Trial.new(review, ticked))
 }
 
-const title_columns = 50
-
 pub fn HabitScreen.show(edit self, review: Review) {
   ui.column(height: :fill, gap: 1, padding: (1, 0), () => {
     ui.label("HABITS FOR THE WHOLE SHIFT", style: palette.title)
-    ui.column(() => {
-      ui.label("      {"Habit".pad_end(title_columns)}Misses", style: palette.muted)
-      for habit in Habit.all { ui.styled_text(@habit_row(habit), wraps: false) }
-    })
-
+    @habit_list()
     @dish_list(review)
     ui.column(() => {
       ui.label(
@@ -69,14 +67,25 @@ fn HabitScreen.keys(self) -> List<Run> {
   runs + palette.key_row([("Esc", "back")])
 }
 
-fn HabitScreen.habit_row(self, habit: Habit) -> List<Run> {
-  [
-    run("{habit.number} ", palette.key),
-    run(if @ticked().has(habit) { "[x] " } else { "[ ] " }),
-    run(habit.title.pad_end(title_columns)),
-    run(@miss_counts[Int(habit)].with_commas().pad_start(6)),
-    run(if @recommended.has(habit) { "  recommended" } else { "" }, palette.good),
-  ]
+fn HabitScreen.habit_list(self) {
+  // For a habit's two marks to fit in 80 columns, the longest title has to wrap.
+  has_both_marks = @practiced.any(habit => @recommended.has(habit))
+  title_columns = if has_both_marks { 42 } else { 50 }
+  ui.column(() => {
+    ui.label("      {"Habit".pad_end(title_columns)}Misses", style: palette.muted)
+    for habit in Habit.all { @habit_row(habit, title_columns) }
+  })
+}
+
+fn HabitScreen.habit_row(self, habit: Habit, title_columns: Size) {
+  ui.row(() => {
+    ui.label("{habit.number} ", style: palette.key)
+    ui.label(if @ticked().has(habit) { "[x] " } else { "[ ] " })
+    ui.text(habit.title, width: :fixed(title_columns))
+    ui.label(@miss_counts[Int(habit)].with_commas().pad_start(6))
+    if @practiced.has(habit) { ui.label("  practiced") }
+    if @recommended.has(habit) { ui.label("  recommended", style: palette.good) }
+  })
 }
 
 const columns = [

@@ -55,6 +55,19 @@ test "a habit that she practiced but didn't keep to can have both marks" {
   expect not screen.contains("…")
 }
 
+test "the longest title can be read in full beside both marks" {
+  var player = practicing(Habit.all)
+  _ = player.work(Case.hasty.keys())
+  expect player.press("h").lines()[2..8] == [
+    "       Habit                                     Misses",
+    " 1 [x] Wash before taking clean dishes                6  practiced  recommended",
+    " 2 [x] Wash before entering the storeroom             0  practiced",
+    " 3 [x] Wipe the pass with washed hands and a          2  practiced  recommended",
+    "       fresh cloth",
+    " 4 [x] Scrub the pass instead of wiping it            2  practiced",
+  ]
+}
+
 test "a practiced habit stays ticked even if its replay does harm, and that's marked" {
   var player = practicing([:wipe_pass_cleanly], Case.harm.lesson())
   _ = player.work(Case.harm.keys())

@@ -15,7 +15,7 @@ test "practice that's followed serves at least 10 with none affected, and is com
   )
 
   rows = player.press("h").lines()
-  expect rows[3].ends_with(" 0") and rows[5].ends_with(" 0")
+  expect rows[3].ends_with(" 0  practiced") and rows[5].ends_with(" 0  practiced")
 }
 
 test "practice that's ignored is the same shift, and the next one has no reminders" {

@@ -76,7 +76,8 @@ fn App.show_stage(edit self) {
 // This is where the shift first meets the rules.
 fn App.finish_shift(edit self) {
   if @stage is :working(work, previous) {
-    @stage = :reviewing(Debrief.new(Review.new(@lesson.rules, work.shift), previous))
+    practiced = work.coach?.habits else []
+    @stage = :reviewing(Debrief.new(Review.new(@lesson.rules, work.shift), practiced, previous))
   }
 }
 
