@@ -1,7 +1,8 @@
 import ./cases { Case }
 import ./helpers { hasty }
 import ./lesson
-import ./players { Player, after_shift }
+import ./players { Marks, Player, after_shift, marks_on, practicing }
+import ./pupils { obey }
 
 fn list_after(case: Case) -> Text {
   var player = case.played()
@@ -29,8 +30,8 @@ test "if habits would save no dish, the list doesn't say that they would" {
     and not screen.contains("kept")
 }
 
-test "the list says when no habit was needed, or would have helped" {
-  expect list_after(each(Case.no_sesame, :harm)).contains("No habit was needed.")
+test "the list says when no further habit was needed, or would have helped" {
+  expect list_after(each(Case.no_sesame, :harm)).contains("No further habit was needed.")
 
   // Sesame goes only from pan to plate, and the washer removes none.
   rules = """
@@ -41,5 +42,43 @@ test "the list says when no habit was needed, or would have helped" {
     order allergy Soup
     """
   var player = after_shift(hasty, lesson.parse(rules))
-  expect player.press("").contains("Habits wouldn't have helped.")
+  expect player.press("").contains("Further habits wouldn't have helped.")
+}
+
+const careful_keys = "ss_wwwaaa_sssssssddddddddddsd_waaas_aaaa_wwwwwwwwcsssssssszz_wwwaaaawwa_sssss_wwwwwwwwddddddd_sddddwd_sd_aaaawczzzzzz"
+
+test "a clean practice is put down to its habits, and care in the next shift isn't dismissed" {
+  var player = practicing([:wash_for_dishes, :wipe_pass_cleanly])
+  _ = obey(edit player)
+  expect player.press("").contains("You practiced habits 1 and 3, and no dish was affected.")
+
+  list = player.work("ny" + careful_keys.replace("_", " "))
+  clean = list.lines().filter(line => line.contains("✓ clean"))
+  expect clean.size == 3 and not list.contains("✗")
+  for i, dish in ["soup", "risotto", "omelette"] { expect clean[i].contains(dish) }
+  expect list.contains("No further habit was needed.")
+  expect marks_on(player.press("h")) == Marks {}
+}
+
+test "a clean practice names its habit, though she didn't keep to it" {
+  var player = practicing([:wipe_pass_cleanly], Case.harm.lesson())
+  expect player.work(Case.harm.keys()).contains("You practiced habit 3, and no dish was affected.")
+}
+
+test "a weak washer doesn't make the habits that she practiced sound useless" {
+  var player = practicing([:wash_for_dishes, :wipe_pass_cleanly], Case.weak_washer.lesson())
+  _ = obey(edit player)
+  expect player.press("").contains("Further habits wouldn't have helped.")
+}
+
+test "a dish that habits would leave with one speck isn't kept clean" {
+  text = lesson.standard_text
+    .replace("pan      20000", "pan 15000")
+    .replace("hands   with soap    100%", "hands with soap 99%")
+  var player = Player.new(lesson.parse(text))
+  expect player.work("\r" + Case.two_trips.keys())
+    .contains("Habits would only have lessened the sesame.")
+  screen = player.press("h")
+  expect marks_on(screen) == Marks { ticked: [1], recommended: [1] }
+  expect screen.words().list().join(" ").contains("Pea risotto allergic 152 specks 1 speck ")
 }
