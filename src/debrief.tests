@@ -1,8 +1,9 @@
 import ./cases { Case }
-import ./helpers { hasty }
+import ./helpers { Errand, careful, hasty, with_detours }
 import ./lesson
-import ./players { Marks, Player, after_shift, marks_on, practicing }
+import ./players { Marks, Player, after_shift, key_for, marks_on, practicing }
 import ./pupils { obey }
+import ./rules { Percent }
 
 fn list_after(case: Case) -> Text {
   var player = case.played()
@@ -81,4 +82,33 @@ test "a dish that habits would leave with one speck isn't kept clean" {
   screen = player.press("h")
   expect marks_on(screen) == Marks { ticked: [1], recommended: [1] }
   expect screen.words().list().join(" ").contains("Pea risotto allergic 152 specks 1 speck ")
+}
+
+test "after any shift, the line speaks only of what she practiced, or of what she could add" (
+  ticks: [Bool; 4]?,
+  detours: List<(u8, Errand)>?,
+  washer: Percent?,
+) {
+  set_time_limit(120s)
+  text = lesson.standard_text.replace("washer  100%", "washer {washer else 100}%")
+  loaded = lesson.parse(text.replace("10 minutes", "5 minutes"))
+  practiced = Habit.all.filter(habit => ticks is some(chosen) and chosen[Int(habit)])
+  var player = if practiced.is_empty() { Player.new(loaded) } else { practicing(practiced, loaded) }
+  round = if detours is some(errands) { with_detours(errands) } else { copy careful }
+  keys = helpers.commands_for(round, loaded.service).map(command => key_for(command))
+  list = player.work("\r" + keys.join(""))
+
+  line = list.lines()[21].trim()
+  if not list.contains("✗") {
+    expect line
+      == if practiced.is_empty() {
+        "No further habit was needed."
+      } else {
+        "You practiced {words.habit_list(practiced)}, and no dish was affected."
+      }
+  } else if marks_on(player.press("h")).recommended.is_empty() {
+    expect line == "Further habits wouldn't have helped."
+  } else {
+    expect line.starts_with("With habit") or line == "Habits would only have lessened the sesame."
+  }
 }
