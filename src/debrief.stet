@@ -93,7 +93,7 @@ fn Debrief.summary(edit self) {
 
     @dish_list()
     ui.column(() => {
-      ui.label(habit_verdict(@review, @recommended), style: palette.title)
+      ui.label(habit_verdict(@review, @practiced, @recommended), style: palette.title)
       if @affected_choice() is not none {
         ui.styled_text([
           run("Enter", palette.key),
@@ -114,10 +114,15 @@ fn Debrief.summary(edit self) {
   })
 }
 
-fn habit_verdict(review: Review, recommended: Trial) -> Text {
+// A replay only adds to what she did, so it can't show that the care she took wasn't needed.
+fn habit_verdict(review: Review, practiced: [Habit], recommended: Trial) -> Text {
   affected = Score.of(review).affected
-  if affected == 0 { return "No habit was needed." }
-  if recommended.habits.is_empty() { return "Habits wouldn't have helped." }
+  if affected == 0 {
+    if practiced.is_empty() { return "No further habit was needed." }
+    return "You practiced {words.habit_list(practiced)}, and no dish was affected."
+  }
+
+  if recommended.habits.is_empty() { return "Further habits wouldn't have helped." }
   saved = recommended.kept_clean(review)
   if saved == 0 { return "Habits would only have lessened the sesame." }
   dishes = affected.with_noun("affected dish", "affected dishes")
