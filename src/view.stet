@@ -151,7 +151,7 @@ fn habit_briefing() {
       "Your hands are washed from the start or a wash at the SINK, until they touch anything but a clean dish or the storeroom door. Gel doesn't count. Your cloth is fresh from the start or a change, until it wipes anything. You can't miss habit 1 or 2 while you're holding dishes."
     )
     ui.text(
-      "After a shift, the habits that would have helped most are recommended, allergy dishes first. They never put sesame in a dish that was clean."
+      "After a shift, the further habits that would have helped most are recommended, allergy dishes first. They never put sesame in a dish that was clean. They start ticked, and so do any that you just practiced, which are marked as such."
     )
     glossary(habit_controls)
     ui.spacer()

@@ -16,6 +16,7 @@ test "the briefing's second page explains the habits, and both pages fit" {
   second = player.press("h")
   expect first.contains("which takes longer.") and first.contains("h about habits")
   expect Habit.all.all(habit => second.contains("{habit.number} {habit.title}."))
+  expect second.contains("the further habits") and second.contains("any that you just practiced")
   expect second.contains("It never stops you.") and second.contains("h about the shift")
   expect not first.contains("…") and not second.contains("…")
   expect player.press("h") == first
