@@ -25,7 +25,7 @@ fn Score.summary(self) -> Text { "{@affected} of {@plain} affected, {@served} se
 
 pub type Debrief {
   review: Frozen<Review>,
-  practiced: List<Habit>,  // This is empty after an ordinary shift.
+  pub readonly practiced: List<Habit>,  // This is empty after an ordinary shift.
   recommended: Frozen<Trial>,
   previous: Score?,  // Only a practice shift is compared with the one before it.
   selected: Size,

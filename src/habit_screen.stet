@@ -18,6 +18,11 @@ pub type HabitScreen {
 
 // A habit that she kept to has no misses and isn't recommended, but she still needs it.
 pub fn HabitScreen.new(review: Review, practiced: [Habit], recommended: [Habit]) -> HabitScreen {
+  claim result.trial.is_replay_of(review)
+  claim every habit in Habit.all {
+    result.trial.habits.has(habit) == (practiced.has(habit) or recommended.has(habit))
+  }
+
   ticked = Habit.all.filter(habit => practiced.has(habit) or recommended.has(habit))
   HabitScreen {
     miss_counts: Habit.all.map(habit => count_misses(review.shift.scenes, habit)),

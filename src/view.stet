@@ -75,6 +75,14 @@ fn App.show_stage(edit self) {
 
 // This is where the shift first meets the rules.
 fn App.finish_shift(edit self) {
+  // The review has the habits of just the shift that ended.
+  claim if (old @stage) is :working(work, _) {
+    @stage is :reviewing(debrief) and match work.coach {
+      some(coach) => debrief.practiced == coach.habits
+      none => debrief.practiced.is_empty()
+    }
+  }
+
   if @stage is :working(work, previous) {
     practiced = work.coach?.habits else []
     @stage = :reviewing(Debrief.new(Review.new(@lesson.rules, work.shift), practiced, previous))
@@ -82,6 +90,13 @@ fn App.finish_shift(edit self) {
 }
 
 fn App.start_practice(edit self) {
+  // She practices just what was ticked.
+  claim if (old @stage) is :reviewing(debrief) {
+    @stage is :working(work, _)
+      and work.coach is some(coach)
+      and coach.habits == debrief.ticked_habits()
+  }
+
   if @stage is :reviewing(debrief) {
     coach = Coach { habits: debrief.ticked_habits() }
     @stage = :working(Work { shift: Shift.new(@lesson.service), coach }, debrief.score())
