@@ -1,7 +1,10 @@
 # Notes
 
 ## Open questions
-None.
+- With a limit, may recommended habits put a few specks, within it, in a dish that was clean? The
+  limit's ticket only forbids taking a dish over it, but it doesn't withdraw rule 9, which the
+  briefing also promises. So rule 9 is kept, and such a set is still ruled out. Where that set would
+  have been the best, the next best is recommended, which may have one more habit, or save fewer dishes.
 
 ## Rules that must always hold
 1. Every trace has an unbroken, time-ordered list of contacts back to its source.
@@ -18,6 +21,9 @@ None.
 11. A habit that I just practiced is dropped from my next practice only if I untick it.
 12. With the built-in rules, whichever habits I practice first, following the "Next:" line and then
     the starting ticks gives a shift with none affected by my second practice.
+13. The limit never changes where the sesame goes, or how many specks a dish has.
+14. Recommended habits never take a dish over the limit that wasn't over it.
+15. With a limit of 0, or none, no screen speaks of a limit, and one speck makes a dish affected.
 
 ## Other rules that a user would notice
 - The clock moves only when you act. A step takes 1 second, a wipe 3, and a wash or a scrub 20.
@@ -29,8 +35,10 @@ None.
   leaves the kitchen with its sesame, whatever the rules say.
 - You can't wash, wipe or change your cloth while you carry dishes. The sink washes an empty tray
   along with your hands.
-- A dish is clean only with no specks at all, and the instructor can't set a limit. One that's made
-  with sesame never counts as affected.
+- A dish is clean only with no specks at all. It's affected only with more specks than the
+  instructor's limit, whoever it goes to. One that's made with sesame never counts as affected.
+- The limit doesn't change the rewind, so a fix still has to leave its plate with no specks at all.
+- The list opens on the first affected dish, or else on the first dish.
 - Stacked dishes don't touch each other, the cook's hands carry nothing, and cooking never picks up
   what's on the prep counter. A sesame dish doesn't dirty the pass.
 - Gel and rewashing are never suggested, and dishes that look clean can't be washed again.
@@ -49,7 +57,8 @@ None.
   fresh cloth, leaves your hands unwashed. Holding a tray, scrubbing, changing the cloth and using
   gel leave them as they were. A sink wash counts however weak the soap is.
 - Between sets of habits that tie, the lowest numbers are compared in order, so 1 and 4 beat 2 and 3.
-- Recommended habits may add specks to a dish that was affected anyway. It's marked as worse.
+- Recommended habits may add specks to a dish that was affected anyway, or to one that had some and
+  stays within the limit. It's marked as worse, and that mark has the alarm color either way.
 - In practice, the "Next:" line has you keep one tray all shift. It cleans a counter before the cook
   has to stop if that's handy, and never sends you to the SINK or the LINEN but for a ticked habit.
 - Habit 2 has no job in practice. It's only named, with the other ticked habits, above that line.
