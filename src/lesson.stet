@@ -1,4 +1,4 @@
-// Reads the instructor's file, which has the rules for sesame and the shift's orders.
+// Reads the instructor's file, which has the rules for sesame, the limit and the shift's orders.
 import ./rules { Cleaner, Dose, Percent, Rules }
 import ./things { Kind }
 
@@ -26,7 +26,11 @@ pub fn Service.orders_by(self, time: Size) -> Size {
   min(time, @seconds() - 1) / @order_interval + 1
 }
 
-pub data Lesson { rules: Rules, service: Service }
+// The most specks that a sesame-free dish may have without being affected.
+pub type Limit = Int where 0 <= it <= 1_000_000_000
+
+// The limit is kept out of the rules, so that it can't change where the sesame goes.
+pub data Lesson { rules: Rules, limit: Limit, service: Service }
 
 const standard_bytes: [u8] = embed "standard.rules"
 pub const standard_text: Text = standard_bytes.utf8() else panic("standard.rules is UTF-8")
@@ -75,6 +79,7 @@ fn parse_number(word: Str) -> Int {
 
 type Draft {
   rules: Rules = Rules {},
+  limit: Limit? = none,
   minutes: Minutes? = none,
   order_interval: Interval? = none,
   menu: List<Order> = [],
@@ -120,6 +125,11 @@ fn Draft.add_line(edit self, words: [Str]) {
       @add_touch(parse_kind(giver), parse_kind(taker), parse_percent(percent))
     ["clean", kind, "with", cleaner, percent] =>
       @add_cleaning(parse_kind(kind), cleaner, parse_percent(percent))
+    ["limit", specks, "specks" | "speck"] => {
+      if @limit is not none { fail repeated }
+      @limit = Limit.of(parse_number(specks))
+        else fail Mistake { message: "a limit is from 0 to 1000000000 specks" }
+    }
     ["shift", minutes, "minutes" | "minute"] => {
       if @minutes is not none { fail repeated }
       @minutes = Minutes.of(parse_number(minutes))
@@ -143,10 +153,11 @@ table example(first_word: Str) -> Str {
   "source" => "a line like 'source pan 20000'"
   "touch"  => "a line like 'touch pan -> hands 20%'"
   "clean"  => "a line like 'clean hands with soap 100%'"
+  "limit"  => "a line like 'limit 100 specks'"
   "shift"  => "a line like 'shift 10 minutes'"
   "orders" => "a line like 'orders every 50 seconds'"
   "order"  => "a line like 'order plain Tomato soup'"
-  else     => "source, touch, clean, shift, orders or order"
+  else     => "source, touch, clean, limit, shift, orders or order"
 }
 
 pub fn parse(text: Str) -> Lesson {
@@ -164,5 +175,6 @@ pub fn parse(text: Str) -> Lesson {
   order_interval = draft.order_interval
     else fail Mistake { message: "it needs {example("orders")}" }
   if draft.menu.is_empty() { fail Mistake { message: "it needs {example("order")}" } }
-  Lesson { rules: draft.rules, service: Service { minutes, order_interval, menu: draft.menu } }
+  service = Service { minutes, order_interval, menu: draft.menu }
+  Lesson { rules: draft.rules, limit: draft.limit else 0, service }
 }

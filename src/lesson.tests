@@ -14,6 +14,16 @@ test "each line sets just its own rule" {
   }
 }
 
+test "a limit line sets just the limit" (limit: Limit) {
+  expect parse(shortest + "limit {limit} {each("specks", "speck")}")
+    == Lesson { ..parse(shortest), limit }
+}
+
+test "the limit is 0 unless it's set, and can be a billion" {
+  expect standard.limit == 0 and parse(standard_text.replace("\nlimit", "\n#")) == standard
+  expect parse(shortest + "limit 1000000000 specks").limit == 1_000_000_000
+}
+
 test "a file from a Windows editor reads the same" {
   expect parse("\u{feff}" + standard_text.replace("\n", "\r\n")) == standard
 }
@@ -38,9 +48,12 @@ test "a mistake is reported with its line" {
     ("source pan lots", "can't read 'lots' as a whole number"),
     ("clean pan with gel 5%", "this kitchen can't clean pan with gel"),
     ("clean pan with sand 5%", "'sand' isn't one of soap, gel, washer"),
+    ("limit -1 specks", "a limit is from 0 to 1000000000 specks"),
+    ("limit 2.5 specks", "can't read '2.5' as a whole number"),
+    ("limit 5", "expected a line like 'limit 100 specks'"),
     ("order spicy Curry", "'spicy' isn't one of sesame, plain, allergy"),
     ("order plain", "expected a line like 'order plain Tomato soup'"),
-    ("mop floor", "expected source, touch, clean, shift, orders or order"),
+    ("mop floor", "expected source, touch, clean, limit, shift, orders or order"),
   ] {
     expect refusal(shortest + line) == "4: {message}"
   }
@@ -54,6 +67,7 @@ test "a rule can't be given twice" {
     "source pan 1",
     "touch pan -> hands 1%",
     "clean hands with gel 1%",
+    "limit 0 specks",
     "shift 1 minute",
     "orders every 1 second",
   )

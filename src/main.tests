@@ -71,3 +71,31 @@ test "rules that are missing or wrong stop it before it takes the screen" {
   expect main() == 2 and Log.lines[2].contains("incomplete: it needs a line like")
   expect Stdout.out.is_empty()
 }
+
+test "the printed rules have a limit of 0, say what it's for, and load unchanged" {
+  run_as_written()
+  Env.arguments = ["--print-rules"]
+  expect main() == 0
+  expect Stdout.out.contains("is for teaching, and isn't a safe dose.\nlimit 0 specks\n")
+  io.save("mine.rules", Stdout.out)
+
+  Env.arguments = ["--rules", "mine.rules"]
+  Stdin.after(1s, "qy")
+  expect main() == 0
+}
+
+test "a bad or repeated limit is refused, with its line" {
+  run_as_written()
+  lines = each(
+    "\nlimit -1 specks",
+    "\nlimit 2.5 specks",
+    "\nlimit 1000000001 specks",
+    "\nlimit 5%",
+    "\nlimit 5",
+    "\nlimit",
+    "limit 5 specks\nlimit 5 specks",
+  )
+  io.save("mine.rules", lines + "\n" + lesson.standard_text.replace("\nlimit", "\n#"))
+  Env.arguments = ["--rules", "mine.rules"]
+  expect main() == 2 and Log.lines[0].starts_with("hands: line 2 of the rules: ")
+}

@@ -49,6 +49,11 @@ clean handle  with soap    100%
 clean pan     with washer  100%
 clean plate   with washer  100%
 
+# limit NUMBER specks
+# A sesame-free dish counts as affected only with more specks than this. Left
+# out, it's 0. The limit is for teaching, and isn't a safe dose.
+limit 0 specks
+
 shift 10 minutes
 orders every 50 seconds
 
