@@ -4,6 +4,7 @@ import extra/tui { Run }
 import ./film { Film }
 import ./habit_screen { HabitScreen }
 import ./habits { Habit }
+import ./lesson { Limit }
 import ./palette { run }
 import ./review { Outcome, Review }
 import ./rewind { Rewind }
@@ -15,7 +16,7 @@ pub data Score { affected: Size, plain: Size, served: Size }
 
 fn Score.of(review: Review) -> Score {
   Score {
-    affected: review.outcomes.count(outcome => outcome.is_affected()),
+    affected: review.outcomes.count(outcome => outcome.is_affected(review.limit)),
     plain: review.outcomes.count(outcome => outcome.serving.order.recipe is not :sesame),
     served: review.outcomes.size,
   }
@@ -35,7 +36,7 @@ pub type Debrief {
 }
 
 pub fn Debrief.new(take review: Review, practiced: [Habit], previous: Score?) -> Debrief {
-  selected = review.outcomes.find_where(outcome => outcome.is_affected()) else 0
+  selected = review.outcomes.find_where(outcome => outcome.is_affected(review.limit)) else 0
   recommended = Frozen.of(trials.recommend(review))
   Debrief { review: Frozen.of(review), practiced, recommended, previous, selected }
 }
@@ -64,7 +65,7 @@ pub fn Debrief.show(edit self) {
     if ui.is_pressed(:escape) { @habits = none }
   } else {
     @summary()
-    if @affected_choice() is some(outcome) and ui.is_pressed(:enter) {
+    if @traceable_choice() is some(outcome) and ui.is_pressed(:enter) {
       @rewind = Rewind.new(@review, outcome)
     }
 
@@ -75,9 +76,9 @@ pub fn Debrief.show(edit self) {
   }
 }
 
-fn Debrief.affected_choice(self) -> Outcome? {
+fn Debrief.traceable_choice(self) -> Outcome? {
   outcome = try @review.outcomes.get(@selected)
-  if outcome.is_affected() { outcome } else { none }
+  if outcome.has_stray_sesame() { outcome } else { none }
 }
 
 fn Debrief.summary(edit self) {
@@ -94,7 +95,7 @@ fn Debrief.summary(edit self) {
     @dish_list()
     ui.column(() => {
       ui.label(habit_verdict(@review, @practiced, @recommended), style: palette.title)
-      if @affected_choice() is not none {
+      if @traceable_choice() is not none {
         ui.styled_text([
           run("Enter", palette.key),
           run(" follow this plate backward", palette.title),
@@ -123,27 +124,42 @@ fn habit_verdict(review: Review, practiced: [Habit], recommended: Trial) -> Text
   }
 
   if recommended.habits.is_empty() { return "Further habits wouldn't have helped." }
-  saved = recommended.kept_clean(review)
+  saved = recommended.rescued(review)
   if saved == 0 { return "Habits would only have lessened the sesame." }
-  dishes = affected.with_noun("affected dish", "affected dishes")
-  "With {words.habit_list(recommended.habits)}, you'd have kept {saved} of {dishes} clean."
+  kept: Text = if review.limit == 0 {
+    "{affected.with_noun("affected dish", "affected dishes")} clean"
+  } else {
+    "{affected.with_noun("dish", "dishes")} within the limit"
+  }
+
+  "With {words.habit_list(recommended.habits)}, you'd have kept {saved} of {kept}."
 }
 
 fn headline(review: Review) -> List<Run> {
   plain = Score.of(review).plain
-  affected = review.outcomes.filter(outcome => outcome.is_affected())
+  affected = review.outcomes.filter(outcome => outcome.is_affected(review.limit))
   if plain == 0 {
     return [run("No sesame-free dish went out, so there's no plate to judge.")]
   }
 
-  if affected.is_empty() {
+  if not review.outcomes.any(outcome => outcome.has_stray_sesame()) {
     return [run("Every sesame-free dish that went out was clean.", palette.good)]
   }
 
-  dishes = plain.with_noun("dish", "dishes")
-  var runs: List<Run> = [
-    run("Sesame reached {affected.size} of {dishes} that never contained it.", palette.warning),
-  ]
+  limit = words.specks(review.limit)
+  if affected.is_empty() {
+    return [run("No dish was over the limit of {limit}.", palette.good)]
+  }
+
+  finding: Text = if review.limit == 0 {
+    dishes = plain.with_noun("dish", "dishes")
+    "Sesame reached {affected.size} of {dishes} that never contained it."
+  } else {
+    dishes = plain.with_noun("sesame-free dish", "sesame-free dishes")
+    "Sesame was over the limit of {limit} in {affected.size} of {dishes}."
+  }
+
+  var runs: List<Run> = [run(finding, palette.warning)]
   allergic = affected.count(outcome => outcome.serving.order.recipe is :allergy)
   if allergic > 0 {
     runs.push(run("\n{allergic} went to a guest with a sesame allergy.", palette.alarm))
@@ -169,16 +185,16 @@ const columns = [
 
 fn Debrief.dish_list(edit self) {
   @selected = ui.table_list("dishes", columns, @review.outcomes.size, @selected, (row, column) => {
-    ui.styled_text([cell(@review.outcomes[row], column)], wraps: false)
+    ui.styled_text([cell(@review.outcomes[row], @review.limit, column)], wraps: false)
   })
 }
 
-fn cell(outcome: Outcome, column: Size) -> Run {
+fn cell(outcome: Outcome, limit: Limit, column: Size) -> Run {
   // A dish is called clean only if it has no sesame at all, and an affected one is in alarm colors.
   claim if column == 4 {
     (result.text == "✓ clean")
         == (outcome.amount == 0 and outcome.serving.order.recipe is not :sesame)
-      and (result.style == palette.alarm) == outcome.is_affected()
+      and (result.style == palette.alarm) == outcome.is_affected(limit)
   }
 
   order = outcome.serving.order
@@ -188,7 +204,8 @@ fn cell(outcome: Outcome, column: Size) -> Run {
     2 => run(if order.recipe is :allergy { "allergic" } else { "" })
     3 => run(words.label(outcome.serving.plate))
     _ if order.recipe is :sesame => run("in the recipe", palette.muted)
-    _ if outcome.is_affected() => run("✗ {words.specks(outcome.amount)}", palette.alarm)
+    _ if outcome.is_affected(limit) => run("✗ {words.specks(outcome.amount)}", palette.alarm)
+    _ if outcome.has_stray_sesame() => run("~ {words.specks(outcome.amount)}")
     else => run("✓ clean", palette.good)
   }
 }

@@ -3,6 +3,7 @@ import ./chains { Chain, is_unbroken }
 import ./chores
 import ./events { Remedy }
 import ./fixes { Fix, Search, Suggestion, are_in_order, keeps_clean }
+import ./lesson { Limit }
 import ./rules { Rules }
 import ./sesame { Effect, specks }
 import ./shift { Scene, Serving, Shift }
@@ -11,16 +12,23 @@ import ./ways
 
 pub data Outcome { serving: Serving, amount: Size }
 
-// A dish is affected if it went out with sesame that its recipe doesn't have.
-pub fn Outcome.is_affected(self) -> Bool {
-  // There's no safe amount.
+// Whether the dish went out with sesame that its recipe doesn't have.
+pub fn Outcome.has_stray_sesame(self) -> Bool {
   claim result == (@amount != 0 and @serving.order.recipe is :plain | :allergy)
 
   @amount > 0 and @serving.order.recipe is not :sesame
 }
 
+pub fn Outcome.is_affected(self, limit: Limit) -> Bool {
+  // A dish that's just at the limit isn't affected, and the limit is the same for every guest.
+  claim result == (@amount >= limit + 1 and @serving.order.recipe is :plain | :allergy)
+
+  @has_stray_sesame() and @amount > limit
+}
+
 pub type Review {
   pub readonly rules: Rules,
+  pub readonly limit: Limit,
   pub readonly shift: Shift,
   pub readonly effects: List<Effect>,
   pub readonly outcomes: List<Outcome>,
@@ -41,19 +49,19 @@ spec fn specks_served(rules: Rules, effects: [Effect], serving: Serving) -> Int 
   specks(rules, effects[..serving.count], serving.count, serving.plate)
 }
 
-pub fn Review.new(rules: Rules, shift: Shift) -> Review {
-  claim identical(result.rules, rules) and identical(result.shift, shift)
+pub fn Review.new(rules: Rules, shift: Shift, limit: Limit = 0) -> Review {
+  claim identical(result.rules, rules) and identical(result.shift, shift) and result.limit == limit
 
-  // If even one speck reached a guest who's allergic, she's told.
+  // If even one speck over the limit reached a guest who's allergic, she's told.
   claim every i, serving in shift.servings {
-    if serving.order.recipe is :allergy and specks_served(rules, result.effects, serving) > 0 {
-      result.outcomes[i].is_affected()
+    if serving.order.recipe is :allergy and specks_served(rules, result.effects, serving) > limit {
+      result.outcomes[i].is_affected(result.limit)
     }
   }
 
   effects = shift.effects()
   outcomes = shift.servings.map(serving => judge(rules, effects, serving))
-  Review { rules, shift, effects, outcomes }
+  Review { rules, limit, shift, effects, outcomes }
 }
 
 fn judge(rules: Rules, effects: [Effect], serving: Serving) -> Outcome {

@@ -7,7 +7,7 @@ import ./things { Tray }
 fn findings_for(round: [Errand], rules_text: Str = lesson.standard_text) -> List<Findings> {
   review = Review.new(lesson.parse(rules_text).rules, work(round))
   review.outcomes
-    .filter(outcome => outcome.is_affected())
+    .filter(outcome => outcome.has_stray_sesame())
     .map(outcome => review.investigate(outcome.serving))
 }
 
@@ -30,7 +30,7 @@ test "with the built-in rules, each affected plate has a fix that she was free t
 ) {
   worked = work(with_detours(detours))
   review = Review.new(lesson.standard.rules, worked)
-  for outcome in review.outcomes.filter(judged => judged.is_affected()) {
+  for outcome in review.outcomes.filter(judged => judged.has_stray_sesame()) {
     suggestions = review.investigate(outcome.serving).suggestions
     expect not suggestions.is_empty()
     for fix in suggestions.flat_map(suggestion => suggestion) {

@@ -29,7 +29,7 @@ pub type Rewind {
 }
 
 pub fn Rewind.new(review: Review, outcome: Outcome) -> Rewind {
-  require outcome.is_affected()
+  require outcome.has_stray_sesame()
 
   // The screen is given whole routes, and whole suggestions.
   claim review.explains(outcome.serving, result.routes, result.fixes.suggestions)

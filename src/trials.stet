@@ -1,5 +1,6 @@
 // What each set of habits would have done to a shift's dishes, and which set to recommend.
 import ./habits { Habit, all_sets, find_misses }
+import ./lesson { Limit }
 import ./rerun { Rerun, retold }
 import ./review { Outcome, Review }
 import ./sesame { Probe, specks }
@@ -37,22 +38,28 @@ pub fn Trial.new(review: Review, habits: [Habit]) -> Trial {
   Trial { habits, outcomes }
 }
 
+// A dish is harmed if it goes over the limit, or if it was clean and gets any sesame at all.
+fn is_harmed(served: Outcome, replayed: Outcome, limit: Limit) -> Bool {
+  (replayed.is_affected(limit) and not served.is_affected(limit))
+    or (replayed.has_stray_sesame() and not served.has_stray_sesame())
+}
+
 fn Trial.is_harmless(self, review: Review) -> Bool {
   require @outcomes.size == review.outcomes.size
 
   claim result
-    == every i, served in review.outcomes { served.is_affected() or not @outcomes[i].is_affected() }
+    == every i, served in review.outcomes { not is_harmed(served, @outcomes[i], review.limit) }
 
   for i, served in review.outcomes {
-    if @outcomes[i].is_affected() and not served.is_affected() { return false }
+    if is_harmed(served, @outcomes[i], review.limit) { return false }
   }
 
   true
 }
 
 // The lowest is the best.
-fn Trial.rank(self) -> (Size, Size, Int, Size, List<Size>) {
-  affected = @outcomes.filter(outcome => outcome.is_affected())
+fn Trial.rank(self, limit: Limit) -> (Size, Size, Int, Size, List<Size>) {
+  affected = @outcomes.filter(outcome => outcome.is_affected(limit))
   (
     affected.count(outcome => outcome.serving.order.recipe is :allergy),
     affected.size,
@@ -78,18 +85,20 @@ pub fn recommend(review: Review) -> Trial {
 fn best_of(review: Review, tried: [Trial]) -> Trial {
   claim tried.has(result) and result.is_harmless(review)
   claim every other in tried {
-    not other.is_harmless(review) or result.rank() <= other.rank()
+    not other.is_harmless(review) or result.rank(review.limit) <= other.rank(review.limit)
   }
 
   harmless = tried.filter(trial => trial.is_harmless(review))
-  harmless.min_by(trial => trial.rank()) else panic("having no habits changes nothing")
+  harmless.min_by(trial => trial.rank(review.limit)) else panic("having no habits changes nothing")
 }
 
-// How many of the dishes that were affected are clean in this trial.
-pub fn Trial.kept_clean(self, review: Review) -> Size {
+// How many of the dishes that were affected no longer are in this trial.
+pub fn Trial.rescued(self, review: Review) -> Size {
   var count = 0
   for i, served in review.outcomes {
-    if served.is_affected() and @outcomes[i].amount == 0 { count += 1 }
+    if served.is_affected(review.limit) and not @outcomes[i].is_affected(review.limit) {
+      count += 1
+    }
   }
 
   count

@@ -71,6 +71,6 @@ test "allergy dishes come first, then dishes, specks, the count of habits and th
     trial_with([9, 0, 0], [2, 3]),
     trial_with([1, 0, 1], [1]),
     trial_with([0, 1, 0], []),
-  ].map(trial => trial.rank())
+  ].map(trial => trial.rank(0))
   for i in 1..ranks.size { expect ranks[i - 1] < ranks[i] }
 }

@@ -85,7 +85,8 @@ fn App.finish_shift(edit self) {
 
   if @stage is :working(work, previous) {
     practiced = work.coach?.habits else []
-    @stage = :reviewing(Debrief.new(Review.new(@lesson.rules, work.shift), practiced, previous))
+    review = Review.new(@lesson.rules, work.shift, @lesson.limit)
+    @stage = :reviewing(Debrief.new(review, practiced, previous))
   }
 }
 

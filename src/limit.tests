@@ -1,0 +1,120 @@
+// Plays shifts under an instructor's limit.
+import ./cases { Case }
+import ./habits { Habit }
+import ./lesson { Lesson, Limit }
+import ./palette
+import ./players { Marks, Player, down, left, marks_on, practicing }
+import ./pupils { obey }
+
+fn limited(limit: Limit, text: Str = lesson.standard_text) -> Lesson {
+  lesson.parse(text.replace("limit 0 specks", "limit {limit} specks"))
+}
+
+fn after_practice(habits: [Habit], loaded: Lesson) -> Player {
+  var player = practicing(habits, loaded)
+  _ = obey(edit player)
+  player
+}
+
+fn after_case(case: Case, loaded: Lesson) -> Player {
+  var player = Player.new(loaded)
+  _ = player.work("\r" + case.keys())
+  player
+}
+
+// The rows of the sesame-free dishes, with single spaces.
+fn dish_rows(screen: Str) -> List<Text> {
+  screen.lines()
+    .filter(line => line.starts_with(" 11:") and not line.contains("in the recipe"))
+    .map(line => line.words().list().join(" "))
+}
+
+// What the list says of each sesame-free dish, which comes after its plate's number.
+fn verdicts(list: Str) -> List<Text> {
+  dish_rows(list).map(row => {
+    (_, some(rest)) = row.cut_text(" plate ") else panic("this isn't the list")
+    rest.words().list()[1..].join(" ")
+  })
+}
+
+const care: List<Habit> = [:wash_for_dishes, :wipe_pass_cleanly]
+const weak_washer: Text = lesson.standard_text.replace("washer  100%", "washer 99%")
+
+test "care passes with a weak washer" {
+  var player = after_practice(care, limited(100, weak_washer))
+  list = player.press("")
+  expect verdicts(list)[0] == "✓ clean"
+  expect verdicts(list)[1..] == [10, 38, 15, 87, 4, 11, 90].map(specks => "~ {specks} specks")
+  expect list.contains("No dish was over the limit of 100 specks.")
+  expect list.contains("Now: 0 of 8 affected, 12 served")
+  expect list.contains("You practiced habits 1 and 3, and no dish was affected.")
+  expect player.text_in(palette.alarm).is_empty()
+}
+
+test "a dish at the limit isn't affected, and one over it is" {
+  var player = after_practice(care, limited(87, weak_washer))
+  list = player.press("")
+  expect dish_rows(list)[4].contains("stew") and verdicts(list)[4] == "~ 87 specks"
+  expect dish_rows(list)[7].contains("soup") and verdicts(list)[7] == "✗ 90 specks"
+  expect list.contains("Sesame was over the limit of 87 specks in 1 of 8 sesame-free dishes.")
+  expect list.contains("Further habits wouldn't have helped.") and not list.contains("allergy")
+
+  expect player.press("\r").contains("90 specks in Tomato soup")
+  expect player.press("\x1bhpyfy").contains("Previous shift: 1 of 8 affected, 12 served")
+}
+
+test "a dish that's within the limit can be followed, and calls for no habit" {
+  var player = after_case(:two_trips, limited(203)), unlimited = Case.two_trips.played()
+  list = player.press("")
+  expect verdicts(list) == ["✓ clean", "~ 203 specks"]
+  expect list.contains("No further habit was needed.")
+
+  // The noodles and the soup come first, and have nothing to follow.
+  expect not list.contains("follow") and not player.press("\r{down}\r").contains("follow")
+  expect player.press(down).contains("Enter follow this plate backward")
+  expect player.press("\r").contains("203 specks in Pea risotto")
+  _ = unlimited.press("\r")
+  for key in "{left} {left} {left} {left} r ".repeat(4).words() {
+    expect player.press(key) == unlimited.press(key)
+  }
+
+  _ = player.press("\x1b")
+  expect marks_on(player.press("h")) == Marks {}
+}
+
+test "habits that bring a dish within the limit are enough" {
+  text = lesson.standard_text
+    .replace("pan      20000", "pan 15000")
+    .replace("hands   with soap    100%", "hands with soap 99%")
+    .replace("limit 0 specks", "limit 1 speck")
+  var player = after_case(:two_trips, lesson.parse(text))
+  list = player.press("")
+  expect verdicts(list) == ["✓ clean", "✗ 152 specks"]
+  expect list.contains("Sesame was over the limit of 1 speck in 1 of 2 sesame-free dishes.")
+  expect list.contains("1 went to a guest with a sesame allergy.")
+  expect list.contains("With habit 1, you'd have kept 1 of 1 dish within the limit.")
+}
+
+test "a limit can call for fewer habits" {
+  var player = after_practice([:wash_for_storeroom], limited(300))
+  player.session.resize((80, 25))  // In 24 rows, this list scrolls.
+  list = player.press("")
+  expect verdicts(list)[0] == "~ 8 specks" and list.count("✗") == 7
+  expect list.contains("3 went to a guest with a sesame allergy.")
+  expect list.contains("With habit 1, you'd have kept 7 of 7 dishes within the limit.")
+  expect marks_on(player.press("h")) == Marks { ticked: [1, 2], practiced: [2], recommended: [1] }
+
+  var strict = after_practice([:wash_for_storeroom], limited(0))
+  expect strict.press("")
+    .contains("With habits 1 and 3, you'd have kept 8 of 8 affected dishes clean.")
+}
+
+test "habits that leave every affected dish over the limit have only lessened the sesame" {
+  var player = after_case(:weak_washer, limited(1, weak_washer))
+  expect player.press("").contains("Habits would only have lessened the sesame.")
+}
+
+test "a shift with no stray sesame is still called clean" {
+  var player = after_practice(care, limited(100))
+  expect player.press("").contains("Every sesame-free dish that went out was clean.")
+}
