@@ -1,7 +1,8 @@
 // After the shift: the habits to tick, and what the ticked ones would have done to each dish.
 import extra/term_ui as ui
-import extra/tui { Run }
+import extra/tui { Run, Style }
 import ./habits { Habit, count_misses }
+import ./lesson { Limit }
 import ./palette { run }
 import ./review { Outcome, Review }
 import ./trials { Trial }
@@ -109,25 +110,29 @@ fn HabitScreen.dish_list(edit self, review: Review) {
 
   @selected = ui.table_list("habit dishes", columns, rows.size, @selected, (row, column) => {
     ui.styled_text(
-      [cell(review.outcomes[rows[row]], @trial.outcomes[rows[row]], column)],
+      cell(review.outcomes[rows[row]], @trial.outcomes[rows[row]], review.limit, column),
       wraps: false,
     )
   })
 }
 
-fn cell(served: Outcome, replayed: Outcome, column: Size) -> Run {
+fn cell(served: Outcome, replayed: Outcome, limit: Limit, column: Size) -> List<Run> {
   order = served.serving.order
   match column {
-    0 => run(words.clock(served.serving.time))
-    1 => run(order.dish)
-    2 => run(if order.recipe is :allergy { "allergic" } else { "" })
-    3 => specks_cell(served.amount)
-    _ if replayed.amount > served.amount =>
-      run("{words.specks(replayed.amount)} ▲ worse", palette.alarm)
-    else => specks_cell(replayed.amount)
+    0 => [run(words.clock(served.serving.time))]
+    1 => [run(order.dish)]
+    2 => [run(if order.recipe is :allergy { "allergic" } else { "" })]
+    3 => [specks_cell(served, limit, palette.warning)]
+    _ if replayed.amount > served.amount => [
+      specks_cell(replayed, limit, palette.alarm),
+      run(" ▲ worse", palette.alarm),
+    ]
+    else => [specks_cell(replayed, limit, palette.warning)]
   }
 }
 
-fn specks_cell(amount: Size) -> Run {
-  run(words.specks(amount), if amount == 0 { palette.good } else { palette.warning })
+fn specks_cell(outcome: Outcome, limit: Limit, affected_style: Style) -> Run {
+  specks = words.specks(outcome.amount)
+  if outcome.is_affected(limit) { return run(specks, affected_style) }
+  if outcome.has_stray_sesame() { run("~ {specks}") } else { run(specks, palette.good) }
 }

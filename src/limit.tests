@@ -10,9 +10,10 @@ fn limited(limit: Limit, text: Str = lesson.standard_text) -> Lesson {
   lesson.parse(text.replace("limit 0 specks", "limit {limit} specks"))
 }
 
+// As in the owner's cases, she finishes each job before she reads the line again.
 fn after_practice(habits: [Habit], loaded: Lesson) -> Player {
   var player = practicing(habits, loaded)
-  _ = obey(edit player)
+  _ = obey(edit player, keys: 100)
   player
 }
 
@@ -37,6 +38,16 @@ fn verdicts(list: Str) -> List<Text> {
   })
 }
 
+// The text that has the alarm's color, even in the chosen row, which has a style of its own.
+fn alarms(edit player: Player) -> Text {
+  parts = player.frame().runs().flat_map(row => row)
+  parts
+    .filter(part => part.style.color == palette.alarm.color)
+    .map(part => part.text)
+    .join("")
+    .trim()
+}
+
 const care: List<Habit> = [:wash_for_dishes, :wipe_pass_cleanly]
 const weak_washer: Text = lesson.standard_text.replace("washer  100%", "washer 99%")
 
@@ -48,7 +59,7 @@ test "care passes with a weak washer" {
   expect list.contains("No dish was over the limit of 100 specks.")
   expect list.contains("Now: 0 of 8 affected, 12 served")
   expect list.contains("You practiced habits 1 and 3, and no dish was affected.")
-  expect player.text_in(palette.alarm).is_empty()
+  expect alarms(edit player).is_empty()
 }
 
 test "a dish at the limit isn't affected, and one over it is" {
@@ -93,6 +104,7 @@ test "habits that bring a dish within the limit are enough" {
   expect list.contains("Sesame was over the limit of 1 speck in 1 of 2 sesame-free dishes.")
   expect list.contains("1 went to a guest with a sesame allergy.")
   expect list.contains("With habit 1, you'd have kept 1 of 1 dish within the limit.")
+  expect dish_rows(player.press("h"))[1].ends_with("Pea risotto allergic 152 specks ~ 1 speck")
 }
 
 test "a limit can call for fewer habits" {
@@ -102,7 +114,13 @@ test "a limit can call for fewer habits" {
   expect verdicts(list)[0] == "~ 8 specks" and list.count("✗") == 7
   expect list.contains("3 went to a guest with a sesame allergy.")
   expect list.contains("With habit 1, you'd have kept 7 of 7 dishes within the limit.")
-  expect marks_on(player.press("h")) == Marks { ticked: [1, 2], practiced: [2], recommended: [1] }
+
+  screen = player.press("h")
+  expect marks_on(screen) == Marks { ticked: [1, 2], practiced: [2], recommended: [1] }
+  expect dish_rows(screen)[0].ends_with("Tomato soup ~ 8 specks ~ 8 specks")
+  expect dish_rows(screen).map(row => copy row[(row.find_last('~') else 0)..])
+    == [8, 14, 13, 62, 147, 149, 201, 277].map(specks => "~ {specks} specks")
+  expect alarms(edit player).is_empty()
 
   var strict = after_practice([:wash_for_storeroom], limited(0))
   expect strict.press("")
@@ -117,4 +135,11 @@ test "habits that leave every affected dish over the limit have only lessened th
 test "a shift with no stray sesame is still called clean" {
   var player = after_practice(care, limited(100))
   expect player.press("").contains("Every sesame-free dish that went out was clean.")
+}
+
+test "a dish that gets worse is marked, but its specks raise no alarm within the limit" {
+  (limit, specks, alarming) = each((0, "1 speck", "1 speck ▲ worse"), (1, "~ 1 speck", "▲ worse"))
+  var player = after_case(:harm, Lesson { ..Case.harm.lesson(), limit })
+  expect dish_rows(player.press("h3"))[0].ends_with("Tomato soup 0 specks {specks} ▲ worse")
+  expect alarms(edit player) == alarming
 }

@@ -31,12 +31,16 @@ fn next_line(screen: Str) -> Text {
 }
 
 // Does just what the screen says until the shift is over. Returns the same shift, worked alongside.
-pub fn obey(edit player: Player) -> Shift {
+// She reads the line again after this many keys, or when she has done what it said.
+pub fn obey(edit player: Player, keys: Size = 1) -> Shift {
   var worked = Shift.new(lesson.standard.service), screen = player.press("")
   while not worked.is_over() {
-    command = commands_for(next_line(screen), worked.kitchen.spot)[0]
-    _ = worked.act(command) catch e { panic("refused: {e}") }
-    screen = player.press(key_for(command))
+    commands = commands_for(next_line(screen), worked.kitchen.spot)
+    for command in commands.first_items(keys) {
+      if worked.is_over() { break }
+      _ = worked.act(command) catch e { panic("refused: {e}") }
+      screen = player.press(key_for(command))
+    }
   }
 
   worked
