@@ -118,10 +118,14 @@ test "every set of habits is replayed as the model says, on a round that misses 
   check(round, each(all_sets), 90)
 }
 
+// Most affected dishes have up to about this many specks.
+type LikelyLimit = Int where 0 <= it <= 1000
+
 test "the recommendation is what's left when the sets are sifted by each rule in turn" (
   detours: List<(u8, Errand)>,
   is_careful: Bool,
   cleaning: Percent?,
+  some_limit: LikelyLimit,
 ) {
   var round = with_detours(detours)
   if is_careful {
@@ -132,23 +136,27 @@ test "the recommendation is what's left when the sets are sifted by each rule in
   recipes = worked.servings.map(serving => serving.order.recipe)
   plain = List.filled_by(recipes.size, i => i).filter(i => recipes[i] is not :sesame)
   served = modeled(worked, []).amounts(rules)
+  replays = all_sets.map(habits => (habits, modeled(worked, habits).amounts(rules)))
 
-  var left = all_sets.map(habits => (habits, modeled(worked, habits).amounts(rules)))
-  left.retain(((_, amounts)) => plain.all(i => served[i] > 0 or amounts[i] == 0))
-  for rule in 0..8 {
-    scores = left.map(((habits, amounts)) => match rule {
-      0 => plain.count(i => amounts[i] > 0 and recipes[i] is :allergy)
-      1 => plain.count(i => amounts[i] > 0)
-      2 => plain.sum(i => amounts[i])
-      3 => habits.size
-      else => habits.get(rule - 4)?.number else 0
-    })
+  for limit in [0, some_limit] {
+    var left = copy replays
+    left.retain(((_, amounts)) => plain.all(i => served[i] > 0 or amounts[i] == 0))
+    left.retain(((_, amounts)) => plain.all(i => served[i] > limit or amounts[i] <= limit))
+    for rule in 0..8 {
+      scores = left.map(((habits, amounts)) => match rule {
+        0 => plain.count(i => amounts[i] > limit and recipes[i] is :allergy)
+        1 => plain.count(i => amounts[i] > limit)
+        2 => plain.filter(i => amounts[i] > limit).sum(i => amounts[i])
+        3 => habits.size
+        else => habits.get(rule - 4)?.number else 0
+      })
 
-    left = List
-      .filled_by(left.size, i => i)
-      .filter(i => some(scores[i]) == scores.min())
-      .map(i => left[i])
+      left = List
+        .filled_by(left.size, i => i)
+        .filter(i => some(scores[i]) == scores.min())
+        .map(i => left[i])
+    }
+
+    expect left.map(((habits, _)) => habits) == [recommend(Review.new(rules, worked, limit)).habits]
   }
-
-  expect left.map(((habits, _)) => habits) == [recommend(Review.new(rules, worked)).habits]
 }

@@ -1,10 +1,14 @@
 // Plays shifts under an instructor's limit.
 import ./cases { Case }
 import ./habits { Habit }
+import ./helpers { Errand, with_detours }
 import ./lesson { Lesson, Limit }
 import ./palette
-import ./players { Marks, Player, down, left, marks_on, practicing }
+import ./players { Marks, Player, after_shift, down, left, marks_on, practicing }
 import ./pupils { obey }
+import ./review { Review }
+import ./rules { Percent }
+import ./words
 
 fn limited(limit: Limit, text: Str = lesson.standard_text) -> Lesson {
   lesson.parse(text.replace("limit 0 specks", "limit {limit} specks"))
@@ -142,4 +146,69 @@ test "a dish that gets worse is marked, but its specks raise no alarm within the
   var player = after_case(:harm, Lesson { ..Case.harm.lesson(), limit })
   expect dish_rows(player.press("h3"))[0].ends_with("Tomato soup 0 specks {specks} ▲ worse")
   expect alarms(edit player) == alarming
+}
+
+test "habits that would put a speck in a clean dish aren't recommended, even within the limit" {
+  rest = "aaaaaa_ssssssssdddddd_aa_zzzzzz_aaaa_wwwwwwwwddddddsddddwd_saaawaaaacddczzzzzz"
+  var player = Player.new(Lesson { ..Case.harm.lesson(), limit: 10 })
+  list = player.work("\r" + Case.harm.keys() + rest.replace("_", " "))
+  expect verdicts(list) == ["✓ clean", "✗ 60 specks"]
+  expect list.contains("With habits 2 and 3, you'd have kept 1 of 1 dish within the limit.")
+
+  // Habits 1 and 3 would otherwise have won the tie.
+  rows = dish_rows(player.press("h12"))
+  expect rows[0].ends_with("0 specks ~ 1 speck ▲ worse") and rows[1].ends_with("~ 10 specks")
+}
+
+test "the largest limit fits on the screen, with the dishes that are over it" {
+  sources = "source pan 1000000000\nsource plate 1000000000\nsource counter 1000000000"
+  text =
+    lesson.standard_text.replace("\nsource", "\n#").replace("100%", "0%").replace("40%", "100%")
+  var player = after_shift(helpers.hasty, limited(1_000_000_000, text + sources))
+  list = player.press("")
+  expect list.words()
+    .list()
+    .join(" ")
+    .contains("Sesame was over the limit of 1,000,000,000 specks in 1 of 8 sesame-free dishes.")
+  expect list.contains("✗ 1,105,341,531 specks") and list.contains("q quit")
+  expect not list.contains("…") and not player.press("h").contains("…")
+}
+
+test "on any shift, the limit changes each dish's mark and the counts, but never its specks" (
+  detours: List<(u8, Errand)>,
+  washer: Percent?,
+  dish: u8,
+  is_just_under: Bool,
+) {
+  set_time_limit(120s)
+  text = lesson.standard_text
+    .replace("washer  100%", "washer {washer else 100}%")
+    .replace("10 minutes", "5 minutes")
+  (round, unlimited) = (with_detours(detours), lesson.parse(text))
+  amounts = Review.new(unlimited.rules, helpers.work(round, unlimited.service)).outcomes
+    .filter(outcome => outcome.serving.order.recipe is not :sesame)
+    .map(outcome => outcome.amount)
+
+  // The limit is at one of the dishes, or one speck under it.
+  choices = [1] + amounts.filter(amount => amount > 1)
+  limit = max(choices[dish % choices.size] - if is_just_under { 1 } else { 0 }, 1)
+  var player = after_shift(round, limited(limit, text))
+  list = player.press("")
+  expect verdicts(list) == amounts.map(amount => match amount {
+    0 => "✓ clean"
+    _ if amount <= limit => "~ {words.specks(amount)}"
+    else => "✗ {words.specks(amount)}"
+  })
+
+  over = amounts.count(amount => amount > limit)
+  expect list.contains("limit of {words.specks(limit)} in {over} of {amounts.size} ") == (over > 0)
+  expect list.contains("No dish was over") == (over == 0 and amounts.sum() > 0)
+
+  // With no habit ticked, both columns of the habits screen are the shift as it was served.
+  ticked = marks_on(player.press("h")).ticked
+  expect over > 0 or ticked.is_empty()
+  for i, row in dish_rows(player.press(ticked.map(number => "{number}").join(""))) {
+    shown = "{if 0 < amounts[i] <= limit { "~ " } else { "" }}{words.specks(amounts[i])}"
+    expect row.ends_with(" {shown} {shown}")
+  }
 }
