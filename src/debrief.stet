@@ -25,7 +25,7 @@ fn Score.of(review: Review) -> Score {
 fn Score.summary(self) -> Text { "{@affected} of {@plain} affected, {@served} served" }
 
 pub type Debrief {
-  review: Frozen<Review>,
+  pub readonly review: Frozen<Review>,
   pub readonly practiced: List<Habit>,  // This is empty after an ordinary shift.
   recommended: Frozen<Trial>,
   previous: Score?,  // Only a practice shift is compared with the one before it.
@@ -195,6 +195,13 @@ fn cell(outcome: Outcome, limit: Limit, column: Size) -> Run {
     (result.text == "✓ clean")
         == (outcome.amount == 0 and outcome.serving.order.recipe is not :sesame)
       and (result.style == palette.alarm) == outcome.is_affected(limit)
+  }
+
+  // The limit never hides sesame. A dish that's within it still has its specks shown.
+  claim if column == 4
+      and 0 < outcome.amount <= limit
+      and outcome.serving.order.recipe is not :sesame {
+    result.text == "~ {words.specks(outcome.amount)}"
   }
 
   order = outcome.serving.order

@@ -79,6 +79,13 @@ pub fn recommend(review: Review) -> Trial {
     }
   }
 
+  // Nor do they take a dish over the limit that wasn't over it.
+  claim every served in review.outcomes {
+    if served.amount <= review.limit and served.serving.order.recipe is not :sesame {
+      specks_with(review, result.habits, served.serving) <= review.limit
+    }
+  }
+
   best_of(review, all_sets.map(habits => Trial.new(review, habits)))
 }
 
@@ -89,7 +96,8 @@ fn best_of(review: Review, tried: [Trial]) -> Trial {
   }
 
   harmless = tried.filter(trial => trial.is_harmless(review))
-  harmless.min_by(trial => trial.rank(review.limit)) else panic("having no habits changes nothing")
+  ranks = harmless.map(trial => trial.rank(review.limit))
+  harmless[ranks.find_min_by(rank => rank) else panic("having no habits changes nothing")]
 }
 
 // How many of the dishes that were affected no longer are in this trial.

@@ -83,6 +83,13 @@ fn App.finish_shift(edit self) {
     }
   }
 
+  // It goes by the instructor's limit, and by rules that the limit hasn't changed.
+  claim if (old @stage) is :working(_, _) {
+    @stage is :reviewing(debrief)
+      and debrief.review.limit == @lesson.limit
+      and identical(debrief.review.rules, @lesson.rules)
+  }
+
   if @stage is :working(work, previous) {
     practiced = work.coach?.habits else []
     review = Review.new(@lesson.rules, work.shift, @lesson.limit)
