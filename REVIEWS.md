@@ -1,5 +1,60 @@
 # Reviews
 
+## 2027-01-09, at 87193f4 (a second look: the rewind, the films and the terminal)
+No bug was found. Two gaps that NOTES.md names could hurt a helper, so they're for the owner, along
+with the question in the review below. In the keys, `_` is Space. Press Enter first, and `f` and `y`
+afterward.
+
+### For the owner to decide
+1. **With a weak washer and a limit, the rewind almost never has a fix.** A fix has to leave no specks
+   at all, whatever the limit, and a 99% washer leaves a few. These are the rules that README.md
+   suggests for the limit. Set both washer lines to 99% and `limit 100 specks`, and type the limit's
+   short shift:
+
+       waaa_ssssssssdddddd_wwwaawwwwwaaaa_ssssssssdddddd_aa_zzzzzz_aaaa_wwwwwwwddddddddddwd_
+       saaasssssssaaaaaaaa_wwwwwwwddddddddddwd_zzzz
+
+   The risotto is "✗ 205 specks", and the habits screen shows that one wash leaves it at "~ 2 specks".
+   But its rewind says "No wash or change of cloth that was tried kept this plate clean.", and marks
+   no place to break the chain. That's true, but she may take it that washing wouldn't have helped.
+   In 60 generated shifts with these rules, 177 of 185 affected dishes had no fix, though habits 1, 2
+   and 3 would have kept 167 of those within the limit. Should a fix that gets within the limit count?
+2. **A fix can put sesame in an allergic guest's clean dish, with no warning.** A fix is promised to
+   help its own plate only, while habits that would do this are ruled out. With the built-in rules,
+   type these as one line:
+
+       ssd_wwwaaaa_sssssssddddddddddsd_waaas_aaaa_wwwwwwaaaaa_ddddddd_wwaacssssssss
+       _wwwaaaawwa_sssss_wwwwwwwwddddddd_sddddwd_saaasaaaaaaaaa_wdddddddddddwdsaaawacssaaaaaaaa_
+       ssssss_wwwwwwwdddddddddddwd_zzzz
+
+   The risotto, for an allergic guest, is clean, and the omelette has 38 specks. The omelette's second
+   fix is "11:01:46 change your cloth before you pulled the washer handle". To take that advice, work
+   the shift again with `wwwwwwwdddddddd_aaaasssssssaaaa` after the first line. Now the omelette is
+   clean, but the risotto is "✗ 2 specks", and "1 went to a guest with a sesame allergy." The fix's own
+   film has those 2 specks on plate 1 in its tally, but its closing line speaks only of plate 7. It's
+   rare: 1 of 2,166 suggestions in generated shifts soiled a clean dish. Should such a fix be dropped,
+   or marked?
+
+### What was tried
+It was all typed into the built program on a terminal. The model was a new throwaway one, in Python.
+- **Rewinds and films.** In 1,200 generated shifts, half with altered rules, 5,580 routes were stepped
+  through to their sources. Each contact's time, words, share and specks matched the model. So did the
+  tally and the narration at the end of 3,252 fixes' films, and in 28,800 frames of the films of the
+  whole shift and of habits. Ten routes had no "✂" in view, though the fix did keep the plate clean.
+- **Taking a fix for real.** In the model, 767 one-change fixes were worked with their walk and their
+  time. One left a speck, and nine delayed the dish past the end of the shift. The rest kept it clean.
+- **The "Next:" line, read off the screen.** In 200 shifts that began with random work, nearly all of
+  them practices, it never asked for something that was refused. In 400 practices of habits 1 and 3 or
+  all four, with other paces and lengths or with stray steps, no dish was affected and no practiced
+  habit was missed. With one key in ten a stray step, all four habits once served only 9.
+- **Long shifts.** With the built-in figures, each of 637 affected dishes in shifts of 30 and 120
+  minutes had a fix. After eight hours of varied work, a rewind opened in under half a second. After
+  eight hours of nothing but wiping the pass, it took one to two minutes, and after one hour of that,
+  under 2 seconds. No helper would work that shift, so it isn't counted as a bug.
+- **The terminal.** No colors and 16 colors, signals, a closed terminal, Ctrl-Z, a paste, and a resize,
+  the help and a question in the middle of a rewind. Bad options, no terminal, and rules files that
+  are Latin-1, UTF-16, CR-only or the same rules twice were each refused with a message.
+
 ## 2027-01-09, at 497ca17 (the instructor's limit)
 No bug was found. One question is for the owner.
 
