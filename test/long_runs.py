@@ -13,6 +13,7 @@ RULES = printed.replace("shift 10 minutes", "shift 480 minutes")
 STACK = "waaa_ssssssssdddddd_wwwaawwwwwaaaa_ssssssssdddddd_"
 SERVE = "_aaaa_wwwwwwwddddddddddwd_saaasssssssaaaaaaaa_wwwwwwwddddddddddwd_zzzz"
 WIPES = STACK + "aa_wwwwwwwwcdd" + "c" * 9500 + "ssaassssss" + SERVE
+TRAY = STACK + "wwwwaaaa" + "_" * 28500 + "ddddssssaa_zzzzzz" + SERVE
 
 
 def check(name, keys, expected, rules=RULES):
@@ -30,5 +31,17 @@ def check(name, keys, expected, rules=RULES):
         for text in expected:
             trainer.press("", text, SECONDS_TO_OPEN)
 
+        # Once it's open, it has to keep up with the keys.
+        started = time.monotonic()
+        for _ in range(10):
+            trainer.press(" ", "Space play", SECONDS_TO_OPEN)
+            trainer.press(" ", "Space pause", SECONDS_TO_OPEN)
+        assert time.monotonic() - started < SECONDS_TO_OPEN, "twenty keys were slow to show"
 
+
+# The search can find a few fixes, none, or one for each turn of the run.
 check("wiping the pass", WIPES, ["259 specks in Pea risotto", "ROUTE 1 OF 2", "FIX 1 OF 2 "])
+check("wiping, with weak cleaning", WIPES, ["262 specks", "No wash"], RULES.replace("100%", "99%"))
+
+# No chore is quicker than taking a tray or putting it back, so no route can have more chances.
+check("taking and returning a tray", TRAY, ["101 specks in Pea risotto", "FIX 1 OF 14242 "])
