@@ -2,8 +2,9 @@
 // them, and a replay decides.
 import ./chains { Chain, Leg }
 import ./events { Event, Remedy }
+import ./reel { Reel }
 import ./rules { Rules }
-import ./sesame { Effect, specks }
+import ./sesame { Effect, Probe, specks }
 import ./things { Handle, Thing }
 
 // A remedy that's slipped into the shift, just before the effect at index `before`. If it's behind
@@ -52,7 +53,7 @@ pub spec fn keeps_clean(rules: Rules, effects: [Effect], fixes: [Fix], plate: Th
   specks(rules, replayed, replayed.size, plate) == 0
 }
 
-fn Fix.effects(self) -> List<Effect> {
+pub fn Fix.effects(self) -> List<Effect> {
   claim result == with_its_walk(self)
 
   done = @remedy.events().map(event => event.effect())
@@ -78,9 +79,9 @@ pub fn amend(effects: [Effect], fixes: [Fix]) -> List<Effect> {
   all
 }
 
-// `effects` ends as the plate goes out. `chances` lists all that the helper could have done, in
+// The reel ends as the plate goes out. `chances` lists all that the helper could have done, in
 // time order.
-pub data Search { rules: read Rules, effects: [Effect], plate: Thing, chances: [Fix] }
+pub data Search { reel: read Reel, plate: Thing, chances: [Fix] }
 
 pub spec fn are_among(fixes: [Fix], chances: [Fix]) -> Bool {
   every fix in fixes { chances.has(fix) }
@@ -100,7 +101,7 @@ spec fn is_plan(fixes: [Fix], chances: [Fix]) -> Bool {
 
 // Returns single fixes at different points of the chain, and then sets of several.
 pub fn Search.suggestions(self) -> List<Suggestion> {
-  claim every fixes in result { keeps_clean(@rules, @effects, fixes, @plate) }
+  claim every fixes in result { keeps_clean(@reel.rules, @reel.effects, fixes, @plate) }
   claim every fixes in result { fixes.size > 0 and is_plan(fixes, @chances) }
 
   var proposed = @single_fixes()
@@ -117,9 +118,9 @@ pub fn Search.suggestions(self) -> List<Suggestion> {
 }
 
 fn Search.specks_left(self, fixes: [Fix]) -> Size {
-  claim (result == 0) == keeps_clean(@rules, @effects, fixes, @plate)
+  claim (result == 0) == keeps_clean(@reel.rules, @reel.effects, fixes, @plate)
 
-  sesame.replay(@rules, amend(@effects, fixes)).on(@plate)
+  @reel.readings(fixes, [Probe { thing: @plate, count: @reel.effects.size }])[0]
 }
 
 fn Search.single_fixes(self) -> List<Suggestion> {
@@ -164,7 +165,7 @@ fn Fix.turn(self) -> (Size, Size, Bool) { (@before, @time, @door is not none) }
 
 // This is empty if the fixes keep the plate clean. Its indexes are those of the amended shift.
 fn Search.heaviest_chain(self, fixes: [Fix]) -> Chain {
-  chains.heaviest(@rules, amend(@effects, fixes), @plate)
+  chains.heaviest(@reel.rules, amend(@reel.effects, fixes), @plate)
 }
 
 // The chances to interrupt a leg of the shift that `chosen` has amended, latest first.

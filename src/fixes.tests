@@ -15,7 +15,8 @@ fn suggested(
   }
 
   rules = even_rules(50, soap)
-  search = Search { rules, effects, plate: :plate(1), chances }
+  played = Reel.new(rules, effects)
+  search = Search { reel: played, plate: :plate(1), chances }
   search.suggestions().map(fixes => fixes.map(fix => (fix.remedy, fix.before)))
 }
 

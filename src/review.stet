@@ -4,6 +4,7 @@ import ./chores
 import ./events { Remedy }
 import ./fixes { Fix, Search, Suggestion, are_in_order, keeps_clean }
 import ./lesson { Limit }
+import ./reel { Reel }
 import ./rules { Rules }
 import ./sesame { Effect, specks }
 import ./shift { Scene, Serving, Shift }
@@ -128,11 +129,12 @@ pub fn Review.investigate(self, serving: Serving) -> Findings {
   }
 
   effects = @effects[..serving.count]
+  played = Reel.new(@rules, effects)
   chances = @chances()
   Findings {
     routes: chains.trace_back(@rules, effects, serving.plate)
       .sorted_by(route => -route[0].remaining),
-    suggestions: Search { rules: @rules, effects, plate: serving.plate, chances }.suggestions(),
+    suggestions: Search { reel: played, plate: serving.plate, chances }.suggestions(),
   }
 }
 

@@ -4,14 +4,33 @@ pub type Tray = red | blue
 pub type Counter = prep | pass
 pub type Handle = storeroom | dining_room | washer
 
+const max_dishes = 7  // of one kind
+pub type DishNumber = Int where 1 <= it <= max_dishes
+
 pub type Thing =
   | hands
   | cloth
   | tray(Tray)
-  | pan(Int)
-  | plate(Int)
+  | pan(DishNumber)
+  | plate(DishNumber)
   | counter(Counter)
   | handle(Handle)
+
+// Each thing has a position of its own, for arrays.
+pub const slot_count = 9 + 2 * max_dishes
+pub type Slot = Int where 0 <= it < slot_count
+
+pub fn Thing.slot(self) -> Slot {
+  match self {
+    :hands => 0
+    :cloth => 1
+    :tray(tray) => 2 + Int(tray)
+    :counter(counter) => 4 + Int(counter)
+    :handle(handle) => 6 + Int(handle)
+    :pan(number) => 8 + number
+    :plate(number) => 8 + max_dishes + number
+  }
+}
 
 // The rules speak of kinds, so that one line covers every plate.
 pub type Kind = hands | cloth | tray | pan | plate | counter | handle
