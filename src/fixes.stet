@@ -1,6 +1,6 @@
 // Looks for washes and cloth changes that would have kept a plate clean. The search only proposes
 // them, and a replay decides.
-import ./chains { Chain, Leg }
+import ./chains { Leg }
 import ./events { Event, Remedy }
 import ./reel { Reel }
 import ./rules { Rules }
@@ -127,10 +127,8 @@ fn Search.single_fixes(self) -> List<Suggestion> {
   claim every fixes in result { is_plan(fixes, @chances) }
 
   var found = List<Suggestion>()
-  for leg in @heaviest_chain([]) {
-    if @candidates(leg, []).last_where(fix => @specks_left([fix]) == 0) is some(latest) {
-      found.push_unique([latest])
-    }
+  for options in @candidates([]) {
+    if options.last_where(fix => @specks_left([fix]) == 0) is some(first) { found.push([first]) }
   }
 
   found
@@ -143,7 +141,7 @@ fn Search.combined_fixes(self) -> Suggestion {
 
   var chosen = List<Fix>()
   for _ in 0..max_rounds {
-    options = @heaviest_chain(chosen).flat_map(leg => @candidates(leg, chosen))
+    options = @candidates(chosen).flat_map(of_leg => of_leg)
     best = outermost(options, max_tries_per_round)
         .min_by(fix => @specks_left(with_fix(chosen, fix)))
       else break
@@ -163,22 +161,23 @@ fn with_fix(fixes: [Fix], fix: Fix) -> Suggestion { (fixes + [fix]).sorted_by(on
 // Within one moment, she cleans up before she goes through a door, and so leaves nothing on it.
 fn Fix.turn(self) -> (Size, Size, Bool) { (@before, @time, @door is not none) }
 
-// This is empty if the fixes keep the plate clean. Its indexes are those of the amended shift.
-fn Search.heaviest_chain(self, fixes: [Fix]) -> Chain {
-  chains.heaviest(@reel.rules, amend(@reel.effects, fixes), @plate)
-}
+// For each leg of the heaviest chain that `chosen` leaves, the chances to interrupt it, latest
+// first. A chain can have tens of thousands of legs, so each chance looks up its own.
+fn Search.candidates(self, chosen: [Fix]) -> List<List<Fix>> {
+  claim every options in result { are_among(options, @chances) }
 
-// The chances to interrupt a leg of the shift that `chosen` has amended, latest first.
-fn Search.candidates(self, leg: Leg, chosen: [Fix]) -> List<Fix> {
-  claim are_among(result, @chances)
+  chain = chains.heaviest(@reel.rules, amend(@reel.effects, chosen), @plate)
+  added = chosen.map(other => (other.turn(), other.effects().size))
+  var found = List.filled(chain.size, List<Fix>())
+  for fix in reverse @chances {
+    // The chain's indexes are those of the amended shift.
+    index = fix.before + added.sum(((turn, size)) => if turn <= fix.turn() { size } else { 0 })
+    at = chain.partition_point(leg => leg.since >= index)
+    leg = chain.get(at) else continue
+    if Fix { ..fix, before: index }.interrupts(leg) and not chosen.has(fix) { found[at].push(fix) }
+  }
 
-  found = @chances.filter(fix => {
-    index = fix.before
-      + chosen.sum(other => if other.turn() <= fix.turn() { other.effects().size } else { 0 })
-    Fix { ..fix, before: index }.interrupts(leg) and not chosen.has(fix)
-  })
-
-  outermost(found.reversed(), max_tries_per_leg)
+  found.map(options => outermost(options, max_tries_per_leg))
 }
 
 // A fix usually does the most just after sesame is picked up, or just before it's passed on.

@@ -1,5 +1,5 @@
 import ./rules { Percent }
-import ./samples { even_rules }
+import ./samples { effects_from, even_rules }
 
 const everyday: List<Remedy> = [:wash_hands, :change_cloth]
 
@@ -50,4 +50,32 @@ test "a fix breaks a leg only after the sesame arrives, and before it's passed o
   breaks = [2, 3, 4, 5].map(before => Fix { remedy: :wash_hands, before, time: 0 }.interrupts(leg))
   expect breaks == [false, true, true, false]
   expect not Fix { remedy: :change_cloth, before: 3, time: 0 }.interrupts(leg)
+}
+
+test "each leg's candidates are all the chances that interrupt it, wherever earlier fixes put it" (
+  picks: List<(u8, u8, u8)>,
+  earlier: List<u8>,
+) {
+  // With this few effects, no leg has more chances than are tried.
+  effects = effects_from(picks.first_items(max_tries_per_leg - 4)) + by_hand
+  var chances = List<Fix>()
+  for before in 0..effects.size {
+    chances.push(Fix { remedy: :change_cloth, before, time: before, door: :storeroom })
+    chances.push(Fix { remedy: :wash_hands, before, time: before })
+  }
+
+  // The soap is weak, so that a chain is left whatever was chosen.
+  rules = even_rules(50, soap: 10)
+  chosen = chances
+    .filter(fix => earlier.any(pick => chances[pick % chances.size] == fix))
+    .sorted_by(fix => fix.turn())
+  played = Reel.new(rules, effects)
+  found = Search { reel: played, plate: :plate(1), chances }.candidates(chosen)
+  expect found == chains.heaviest(rules, amend(effects, chosen), :plate(1)).map(leg => {
+    chances.reversed().filter(fix => {
+      ahead = chosen.filter(other => other.turn() < fix.turn())
+      index = amend(effects[..fix.before + 1], ahead).size - 1
+      not chosen.has(fix) and Fix { ..fix, before: index }.interrupts(leg)
+    })
+  })
 }
