@@ -104,17 +104,19 @@ pub fn Search.suggestions(self) -> List<Suggestion> {
   claim every fixes in result { keeps_clean(@reel.rules, @reel.effects, fixes, @plate) }
   claim every fixes in result { fixes.size > 0 and is_plan(fixes, @chances) }
 
-  var proposed = @single_fixes()
-  if proposed.is_empty() { proposed.push(@combined_fixes()) }
+  singles = @single_fixes()
+  var proposed = List<Suggestion>()
+  if singles.is_empty() { proposed.push(@combined_fixes()) }
 
   // Scrubbing a counter undoes what a dirty cloth did, and so can hide the better habit.
   chances = @chances.filter(fix => fix.remedy is not :scrub(:counter(_)))
   without_scrubbing = Search { ..self, chances }.combined_fixes()
-  if without_scrubbing.any(fix => fix.remedy is :change_cloth) {
+  if without_scrubbing.any(fix => fix.remedy is :change_cloth)
+      and not singles.has(without_scrubbing) {
     proposed.push_unique(without_scrubbing)
   }
 
-  proposed.filter(fixes => not fixes.is_empty() and @specks_left(fixes) == 0)
+  singles + proposed.filter(fixes => not fixes.is_empty() and @specks_left(fixes) == 0)
 }
 
 fn Search.specks_left(self, fixes: [Fix]) -> Size {
@@ -124,7 +126,8 @@ fn Search.specks_left(self, fixes: [Fix]) -> Size {
 }
 
 fn Search.single_fixes(self) -> List<Suggestion> {
-  claim every fixes in result { is_plan(fixes, @chances) }
+  claim every fixes in result { keeps_clean(@reel.rules, @reel.effects, fixes, @plate) }
+  claim every fixes in result { fixes.size == 1 and is_plan(fixes, @chances) }
 
   var found = List<Suggestion>()
   for options in @candidates([]) {

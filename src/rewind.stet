@@ -4,6 +4,7 @@ import extra/tui { Run }
 import ./chains { Chain, Leg }
 import ./film { Film }
 import ./fix_list { FixList }
+import ./fixes { Fix }
 import ./floor { Spot }
 import ./palette { run }
 import ./picture { Picture }
@@ -179,9 +180,10 @@ fn Rewind.narrate(self, review: Review) {
 
 fn Rewind.route_panel(self, review: Review) {
   var rows = List<List<Run>>(), current_row = 0
+  changes = @fixes.choice() else []
   for index in 0..@chain().size {
     if index == @leg { current_row = rows.size }
-    rows += @leg_rows(review, index)
+    rows += @leg_rows(review, index, changes)
   }
 
   ui.label("ROUTE {@route + 1} OF {@routes.size}", style: palette.title)
@@ -194,11 +196,11 @@ fn Rewind.route_panel(self, review: Review) {
   ui.styled_text(palette.legend())
 }
 
-fn Rewind.leg_rows(self, review: Review, index: Size) -> List<List<Run>> {
+fn Rewind.leg_rows(self, review: Review, index: Size, changes: [Fix]) -> List<List<Run>> {
   leg = @chain()[index]
   style = if index == @leg { palette.followed } else { palette.heat(leg.amount) }
   var rows: List<List<Run>> = [[run(" {words.label(leg.carrier)} ", style)]]
-  if @fixes.choice()?.last_where(fix => fix.interrupts(leg)) is some(found) {
+  if changes.last_where(fix => fix.interrupts(leg)) is some(found) {
     rows.push([run(" ✂ {words.clock(found.time)} break here", palette.good)])
   }
 

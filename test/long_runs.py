@@ -34,8 +34,8 @@ def check(name, keys, expected, rules=RULES):
         # Once it's open, it has to keep up with the keys.
         started = time.monotonic()
         for _ in range(10):
-            trainer.press(" ", "Space play", SECONDS_TO_OPEN)
-            trainer.press(" ", "Space pause", SECONDS_TO_OPEN)
+            trainer.press(" ", " play ", SECONDS_TO_OPEN)
+            trainer.press(" ", " pause ", SECONDS_TO_OPEN)
         assert time.monotonic() - started < SECONDS_TO_OPEN, "twenty keys were slow to show"
 
 
