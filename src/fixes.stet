@@ -33,7 +33,7 @@ spec fn with_its_walk(fix: Fix) -> [Effect] {
   [Effect.touch(:hands, :handle(door))] + done_by(fix.remedy) + [:touch(:hands, :handle(door))]
 }
 
-spec fn added_before(index: Int, fixes: [Fix], count: Int) -> [Effect] {
+pub spec fn added_before(index: Int, fixes: [Fix], count: Int) -> [Effect] {
   if count <= 0 or count > fixes.size { return [] }
   fix = fixes[count - 1]
   earlier = added_before(index, fixes, count - 1)
@@ -131,7 +131,12 @@ fn Search.single_fixes(self) -> List<Suggestion> {
 
   var found = List<Suggestion>()
   for options in @candidates([]) {
-    if options.last_where(fix => @specks_left([fix]) == 0) is some(first) { found.push([first]) }
+    for fix in reverse options {
+      if @specks_left([fix]) == 0 {
+        found.push([fix])
+        break
+      }
+    }
   }
 
   found

@@ -1,11 +1,18 @@
 // A shift, made ready to be replayed with thousands of different fixes. Each effect's rules are
 // looked up just once, and a replay picks up from where its first fix comes in.
-import ./fixes { Fix, amended }
+import ./fixes { Fix, added_before, amended }
 import ./rules { Dose, Percent, Rules }
 import ./sesame { Effect, Probe, share, specks }
 import ./things { Slot, Thing, slot_count }
 
 type Amounts = [Size; slot_count]
+
+// These are the specks on each thing after all of these effects.
+spec fn are_after(amounts: Amounts, rules: Rules, effects: [Effect]) -> Bool {
+  every thing: Thing {
+    amounts[thing.slot()] == specks(rules, effects, effects.size, thing)
+  }
+}
 
 // An effect, with its figures from the rules. A trade has the share that each side gives.
 type Step = add(Slot, Dose) | trade(Slot, Percent, Slot, Percent) | remove(Slot, Percent)
@@ -31,18 +38,41 @@ fn Step.apply(self, edit amounts: Amounts) {
   }
 }
 
+proof fn later_effects_change_nothing(rules: Rules, past: [Effect], later: [Effect], count: Int) {
+  require 0 <= count <= past.size
+
+  claim every thing: Thing {
+    specks(rules, past + later, count, thing) == specks(rules, past, count, thing)
+  }
+
+  if count > 0 { later_effects_change_nothing(rules, past, later, count - 1) }
+}
+
 pub type Reel {
   pub readonly rules: read Rules,
   pub readonly effects: [Effect],
   steps: List<Step>,
   moments: List<Amounts>,  // Before each effect, and then after the last.
 }
+  claim @steps.size == @effects.size
+    and every i, effect in @effects { @steps[i] == Step.of(@rules, effect) }
+
+  claim @moments.size == @effects.size + 1
+    and every count, amounts in @moments { are_after(amounts, @rules, @effects[..count]) }
 
 pub fn Reel.new(rules: Rules, effects: [Effect]) -> Reel {
+  claim identical(result.rules, rules) and result.effects == effects
+
   steps = effects.map(effect => Step.of(rules, effect))
   var amounts: Amounts = [0; slot_count]
   var moments: List<Amounts> = [amounts]
-  for step in steps {
+  for done, step in steps {
+    invariant are_after(amounts, rules, effects[..done])
+    invariant moments.size == done + 1
+      and every count, kept in moments { are_after(kept, rules, effects[..count]) }
+
+    proof later_effects_change_nothing(rules, effects[..done], [effects[done]], done)
+    prove effects[..done] + [effects[done]] == effects[..done + 1]
     step.apply(edit amounts)
     moments.push(amounts)
   }
@@ -56,24 +86,80 @@ pub spec fn specks_with(rules: Rules, effects: [Effect], fixes: [Fix], probe: Pr
   specks(rules, replayed, replayed.size, probe.thing)
 }
 
+proof fn unchanged_until_a_fix(effects: [Effect], fixes: [Fix], count: Int) {
+  require 0 <= count <= effects.size and every fix in fixes { count <= fix.before }
+
+  claim amended(effects, fixes, count) == effects[..count]
+
+  if count > 0 {
+    unchanged_until_a_fix(effects, fixes, count - 1)
+    nothing_added(count - 1, fixes, fixes.size)
+  }
+}
+
+proof fn nothing_added(index: Int, fixes: [Fix], count: Int) {
+  require every fix in fixes { fix.before != index }
+
+  claim added_before(index, fixes, count) == []
+
+  if count > 0 { nothing_added(index, fixes, count - 1) }
+}
+
+// Plays the effect at this index, after any fixes that come just before it.
+fn Reel.play(self, edit amounts: Amounts, fixes: [Fix], index: Size) {
+  spec past = amended(@effects, fixes, index)
+  proved require index < @effects.size and are_after(amounts, @rules, past)
+
+  claim are_after(amounts, @rules, amended(@effects, fixes, index + 1))
+
+  for made, fix in fixes {
+    invariant are_after(amounts, @rules, past + added_before(index, fixes, made))
+
+    if fix.before != index { continue }
+    added = fix.effects()
+    spec begun = past + added_before(index, fixes, made)
+    for done, effect in added {
+      invariant are_after(amounts, @rules, begun + added[..done])
+
+      proof later_effects_change_nothing(@rules, begun + added[..done], [effect], begun.size + done)
+      prove begun + added[..done] + [effect] == begun + added[..done + 1]
+      Step.of(@rules, effect).apply(edit amounts)
+    }
+
+    prove begun + added[..added.size] == past + added_before(index, fixes, made + 1)
+  }
+
+  spec ready = past + added_before(index, fixes, fixes.size)
+  proof later_effects_change_nothing(@rules, ready, [@effects[index]], ready.size)
+  @steps[index].apply(edit amounts)
+}
+
 // Takes all of the readings in one replay.
 pub fn Reel.readings(self, fixes: [Fix], probes: [Probe]) -> List<Size> {
   require every i in 1..probes.size { probes[i - 1].count <= probes[i].count }
+  require every probe in probes { probe.count <= @effects.size }
 
-  start = min(fixes.map(fix => fix.before).min() else @steps.size, @steps.size)
+  claim result.size == probes.size
+    and every i, probe in probes { result[i] == specks_with(@rules, @effects, fixes, probe) }
+
+  start = min(fixes.map(fix => fix.before).min() else @effects.size, @effects.size)
+  proof unchanged_until_a_fix(@effects, fixes, start)
   var done = start, amounts = @moments[start], found = List<Size>()
-  for probe in probes {
-    while done < probe.count {
-      for fix in fixes {
-        if fix.before == done {
-          for effect in fix.effects() { Step.of(@rules, effect).apply(edit amounts) }
-        }
-      }
+  for taken, probe in probes {
+    invariant done == if taken == 0 { start } else { max(start, probes[taken - 1].count) }
+    invariant are_after(amounts, @rules, amended(@effects, fixes, done))
+    invariant found.size == taken
+      and every i in 0..taken { found[i] == specks_with(@rules, @effects, fixes, probes[i]) }
 
-      @steps[done].apply(edit amounts)
+    while done < probe.count {
+      invariant start <= done <= max(start, probe.count)
+      invariant are_after(amounts, @rules, amended(@effects, fixes, done))
+
+      @play(edit amounts, fixes, done)
       done += 1
     }
 
+    proof unchanged_until_a_fix(@effects, fixes, min(probe.count, start))
     slot = probe.thing.slot()
     found.push(if probe.count < start { @moments[probe.count][slot] } else { amounts[slot] })
   }

@@ -32,6 +32,10 @@ pub fn Thing.slot(self) -> Slot {
   }
 }
 
+claim every a: Thing {
+  every b: Thing { (a.slot() == b.slot()) == (a == b) }
+}
+
 // The rules speak of kinds, so that one line covers every plate.
 pub type Kind = hands | cloth | tray | pan | plate | counter | handle
 
