@@ -91,18 +91,7 @@ proof fn unchanged_until_a_fix(effects: [Effect], fixes: [Fix], count: Int) {
 
   claim amended(effects, fixes, count) == effects[..count]
 
-  if count > 0 {
-    unchanged_until_a_fix(effects, fixes, count - 1)
-    nothing_added(count - 1, fixes, fixes.size)
-  }
-}
-
-proof fn nothing_added(index: Int, fixes: [Fix], count: Int) {
-  require every fix in fixes { fix.before != index }
-
-  claim added_before(index, fixes, count) == []
-
-  if count > 0 { nothing_added(index, fixes, count - 1) }
+  if count > 0 { unchanged_until_a_fix(effects, fixes, count - 1) }
 }
 
 // Plays the effect at this index, after any fixes that come just before it.
@@ -152,14 +141,10 @@ pub fn Reel.readings(self, fixes: [Fix], probes: [Probe]) -> List<Size> {
       and every i in 0..taken { found[i] == specks_with(@rules, @effects, fixes, probes[i]) }
 
     while done < probe.count {
-      invariant start <= done <= max(start, probe.count)
-      invariant are_after(amounts, @rules, amended(@effects, fixes, done))
-
       @play(edit amounts, fixes, done)
       done += 1
     }
 
-    proof unchanged_until_a_fix(@effects, fixes, min(probe.count, start))
     slot = probe.thing.slot()
     found.push(if probe.count < start { @moments[probe.count][slot] } else { amounts[slot] })
   }
