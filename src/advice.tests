@@ -1,5 +1,5 @@
 // Takes the screen at its word: reads each suggestion off it, does just what it says, and sees
-// whether the plate stays clean.
+// whether the plate stays clean, along with those that were clean already.
 import ./chores
 import ./events { Event }
 import ./floor { Spot, Station }
@@ -123,6 +123,7 @@ fn follow_all_advice(round: [Errand], plates: Size) -> List<Row> {
   var player = after_shift(round), followed = List<Row>()
   player.session.resize((120, 70))  // So that no row is wrapped, or scrolled out of sight.
   _ = player.press("\x1b[H")
+  were_clean = worked.servings.filter(serving => specks_after(worked, serving, [], _ => 0) == 0)
   for serving in worked.servings.first_items(plates) {
     is_affected =
       serving.order.recipe is not :sesame and specks_after(worked, serving, [], _ => 0) > 0
@@ -131,6 +132,9 @@ fn follow_all_advice(round: [Errand], plates: Size) -> List<Row> {
     for number, rows in suggestions {
       expect specks_after(worked, serving, rows, row => row.earliest(worked)) == 0
       expect specks_after(worked, serving, rows, row => row.latest(worked)) == 0
+      expect were_clean.all(
+        other => specks_after(worked, other, rows, row => row.earliest(worked)) == 0
+      )
       followed += rows
 
       screen = player.press("")

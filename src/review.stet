@@ -4,9 +4,9 @@ import ./chores
 import ./events { Remedy }
 import ./fixes { Fix, Search, Suggestion, are_in_order, keeps_clean }
 import ./lesson { Limit }
-import ./reel { Reel }
+import ./reel { Reel, specks_with }
 import ./rules { Rules }
-import ./sesame { Effect, specks }
+import ./sesame { Effect, Probe, specks }
 import ./shift { Scene, Serving, Shift }
 import ./things { Thing }
 import ./ways
@@ -79,6 +79,18 @@ pub fn Review.scene_after(self, entry: Size) -> Size {
 // How sesame reached one plate, heaviest route first, and what would have stopped it.
 pub data Findings { routes: List<Chain>, suggestions: List<Suggestion> }
 
+// With these fixes in the whole shift, each sesame-free dish that was clean still is, and each that
+// wasn't over the limit still isn't.
+spec fn Review.harms_no_dish(self, fixes: [Fix]) -> Bool {
+  every served in @outcomes {
+    moment = Probe { thing: served.serving.plate, count: served.serving.count }
+    replayed = specks_with(@rules, @effects, fixes, moment)
+    served.serving.order.recipe is :sesame
+      or (if served.amount == 0 { replayed == 0 })
+        and (if served.amount <= @limit { replayed <= @limit })
+  }
+}
+
 pub spec fn Review.explains(
   self,
   serving: Serving,
@@ -89,7 +101,9 @@ pub spec fn Review.explains(
   effects = @effects[..serving.count]
   routes.is_empty() == (specks_served(@rules, @effects, serving) == 0)
     and (every route in routes { is_unbroken(@rules, effects, serving.plate, route) })
-    and every suggestion in suggestions { keeps_clean(@rules, effects, suggestion, serving.plate) }
+    and every suggestion in suggestions {
+      keeps_clean(@rules, effects, suggestion, serving.plate) and @harms_no_dish(suggestion)
+    }
 }
 
 spec fn Review.was_possible(self, fix: Fix) -> Bool {
