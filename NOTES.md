@@ -9,7 +9,8 @@
 ## Rules that must always hold
 1. Every trace has an unbroken, time-ordered list of contacts back to its source.
 2. Cleaning removes only what the loaded rules say it removes.
-3. A suggested fix is shown only after replaying the shift with it keeps that plate clean.
+3. A suggested fix is shown only after replaying the shift with it leaves that plate with no specks
+   at all.
 4. Touching only moves sesame. It never makes any, and never gets rid of any.
 5. I can't see the sesame until my shift is over.
 6. With the built-in rules, careful work keeps every plate clean and keeps up with the orders.
@@ -24,6 +25,8 @@
 13. The limit never changes where the sesame goes, or how many specks a dish has.
 14. Recommended habits never take a dish over the limit that wasn't over it.
 15. With a limit of 0, or none, no screen speaks of a limit, and one speck makes a dish affected.
+16. In its replay of the whole shift, a suggested fix never puts sesame in a dish that was clean, or
+    takes a dish over the limit that wasn't over it.
 
 ## Other rules that a user would notice
 - The clock moves only when you act. A step takes 1 second, a wipe 3, and a wash or a scrub 20.
@@ -37,7 +40,6 @@
   along with your hands.
 - A dish is clean only with no specks at all. It's affected only with more specks than the
   instructor's limit, whoever it goes to. One that's made with sesame never counts as affected.
-- The limit doesn't change the rewind, so a fix still has to leave its plate with no specks at all.
 - The list opens on the first affected dish, or else on the first dish.
 - Stacked dishes don't touch each other, the cook's hands carry nothing, and cooking never picks up
   what's on the prep counter. A sesame dish doesn't dirty the pass.
@@ -45,8 +47,9 @@
 - A plate has a route for each contact that brought it sesame since it was last clean, apart from
   old ones of which less than half a speck is left. Further back, where several contacts fed one
   thing, the route follows the one with the most sesame left.
-- A fix is replayed with every other contact as it was, so the time that it takes is left out. It's
-  promised to help that plate only.
+- A fix is replayed with every other contact as it was, so the time that it takes is left out.
+- A suggestion may add specks to a dish that was affected anyway, or to one that had some and stays
+  within the limit, and that isn't marked. A harmful one is left out, and no other is sought in its place.
 - Fetching a cloth is replayed with the storeroom door pulled on the way in and on the way out, and
   after any washing that's suggested for the same moment. No other fix takes you through a door.
 - A fix is placed by its time and by your next chore, or for a counter, by the cook's next dish if

@@ -27,6 +27,12 @@ pub fn Outcome.is_affected(self, limit: Limit) -> Bool {
   @has_stray_sesame() and @amount > limit
 }
 
+// A dish is harmed if it goes over the limit, or if it was clean and gets any sesame at all.
+pub fn is_harmed(served: Outcome, replayed: Outcome, limit: Limit) -> Bool {
+  (replayed.is_affected(limit) and not served.is_affected(limit))
+    or (replayed.has_stray_sesame() and not served.has_stray_sesame())
+}
+
 pub type Review {
   pub readonly rules: Rules,
   pub readonly limit: Limit,
@@ -144,12 +150,29 @@ pub fn Review.investigate(self, serving: Serving) -> Findings {
 
   effects = @effects[..serving.count]
   played = Reel.new(@rules, effects)
-  chances = @chances()
+  found = Search { reel: played, plate: serving.plate, chances: @chances() }.suggestions()
+  whole = Reel.new(@rules, @effects)
   Findings {
     routes: chains.trace_back(@rules, effects, serving.plate)
       .sorted_by(route => -route[0].remaining),
-    suggestions: Search { reel: played, plate: serving.plate, chances }.suggestions(),
+    suggestions: found.filter(fixes => @is_harmless(whole, fixes)),
   }
+}
+
+// Cleaning harms no dish, but pulling the storeroom door for a fresh cloth can.
+fn Review.is_harmless(self, whole: Reel, fixes: [Fix]) -> Bool {
+  proved require identical(whole.rules, @rules) and whole.effects == @effects
+
+  claim result == @harms_no_dish(fixes)
+
+  at_risk = @outcomes.filter(served => not served.is_affected(@limit))
+  probes = at_risk.map(served => Probe { thing: served.serving.plate, count: served.serving.count })
+  amounts = whole.readings(fixes, probes)
+  for i, served in at_risk {
+    if is_harmed(served, Outcome { ..served, amount: amounts[i] }, @limit) { return false }
+  }
+
+  true
 }
 
 // Each remedy that she could have gone off to do, between each two chores. A walk touches nothing,

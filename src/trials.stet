@@ -2,7 +2,7 @@
 import ./habits { Habit, all_sets, find_misses }
 import ./lesson { Limit }
 import ./rerun { Rerun, retold }
-import ./review { Outcome, Review }
+import ./review { Outcome, Review, is_harmed }
 import ./sesame { Probe, specks }
 import ./shift { Serving }
 
@@ -36,12 +36,6 @@ pub fn Trial.new(review: Review, habits: [Habit]) -> Trial {
   outcomes =
     List.filled_by(servings.size, i => Outcome { serving: servings[i], amount: amounts[i] })
   Trial { habits, outcomes }
-}
-
-// A dish is harmed if it goes over the limit, or if it was clean and gets any sesame at all.
-fn is_harmed(served: Outcome, replayed: Outcome, limit: Limit) -> Bool {
-  (replayed.is_affected(limit) and not served.is_affected(limit))
-    or (replayed.has_stray_sesame() and not served.has_stray_sesame())
 }
 
 fn Trial.is_harmless(self, review: Review) -> Bool {
