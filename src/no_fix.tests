@@ -1,7 +1,11 @@
 // What a rewind says when it has no fix to show.
 import ./cases { Case }
+import ./habits { Habit }
+import ./helpers { Errand, with_detours }
 import ./lesson { Lesson, Limit }
-import ./players { Player, down }
+import ./players { Player, down, key_for, marks_on, practicing }
+import ./rules { Percent }
+import ./words
 
 const no_fix: Text = "No fix was found that removes every speck."
 const with_habit: Text = "With habit 1, this dish would have had 2 specks, in place of 205."
@@ -36,4 +40,80 @@ test "if no habit is recommended, the rewind names none" {
   var player = at_the_risotto(205)
   expect player.press("").contains("~ 205 specks")
   expect lines_below(player.press("\r")) == [no_fix]
+}
+
+// A sesame-free dish's two figures on the habits screen.
+data Figures { served: Size, with_habits: Size }
+
+// Reads the habits screen with just the recommended habits ticked, and goes back to the list.
+fn read_recommendation(edit player: Player) -> (List<Habit>, List<Figures>) {
+  marks = marks_on(player.press("h"))
+  others = marks.ticked.filter(number => not marks.recommended.has(number))
+  screen = player.press(others.map(number => "{number}").join(""))
+  _ = player.press("\x1b")
+  figures = screen.lines().filter(line => line.starts_with(" 11:")).map(line => {
+    [served, with_habits] = line.replace(",", "").words().filter_map(word => word.to_int()) else {
+      panic("two figures in '{line}'")
+    }
+
+    Figures { served, with_habits }
+  })
+
+  (Habit.all.filter(habit => marks.recommended.has(habit.number)), figures)
+}
+
+fn due_with_no_fix(habits: [Habit], dish: Figures, limit: Limit) -> Text {
+  if dish.with_habits >= dish.served { return no_fix }
+  told = "{no_fix} With {words.habit_list(habits)}, this dish would have had {words.specks(dish.with_habits)}, in place of {dish.served.with_commas()}."
+  if limit == 0 or dish.served <= limit or dish.with_habits > limit { return told }
+  "{told} That's within the limit of {words.specks(limit)}."
+}
+
+test "on any shift, a rewind has a fix, or else all that the habits screen shows to have helped" (
+  detours: List<(u8, Errand)>,
+  ticks: [Bool; 4],
+  washer: Percent?,
+  soap: Percent?,
+  limit_digits: u8,
+  has_most_sesame: Bool,
+) {
+  set_time_limit(120s)
+  var text = lesson.standard_text
+    .replace("washer  100%", "washer {washer else 99}%")
+    .replace("soap    100%", "soap {soap else 100}%")
+    .replace("10 minutes", "5 minutes")
+
+  // This makes the lines too long for one row.
+  if has_most_sesame { text = text.replace("pan      20000", "pan 1000000000") }
+  limit: Limit = 10.pow(limit_digits % 10) - 1
+  loaded = Lesson { ..lesson.parse(text), limit }
+
+  // After a practice, the habits screen starts with more than the recommended habits ticked.
+  practiced = Habit.all.filter(habit => ticks[Int(habit)])
+  var player = if practiced.is_empty() { Player.new(loaded) } else { practicing(practiced, loaded) }
+  keys =
+    helpers.commands_for(with_detours(detours), loaded.service).map(command => key_for(command))
+  rows = player.work("\r" + keys.join(""))
+    .lines()
+    .filter(line => line.starts_with(" 11:"))
+    .map(line => "{line}")
+  (habits, figures) = read_recommendation(edit player)
+
+  var dishes_seen = 0
+  for row, line in rows {
+    if line.contains("in the recipe") { continue }
+    dish = figures[dishes_seen]
+    dishes_seen += 1
+    if dish.served == 0 { continue }
+
+    screen = player.press("\x1b[H" + down.repeat(row) + "\r")
+    if screen.contains("FIX 1 OF") {
+      expect not ["No fix", "habit", "limit"].any(part => screen.contains(part))
+    } else {
+      expect lines_below(screen).join(" ") == due_with_no_fix(habits, dish, limit)
+      expect not screen.contains("✂") and player.press("\r") == screen
+    }
+
+    _ = player.press("\x1b")
+  }
 }
