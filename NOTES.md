@@ -27,6 +27,7 @@
 15. With a limit of 0, or none, no screen speaks of a limit, and one speck makes a dish affected.
 16. In its replay of the whole shift, a suggested fix never puts sesame in a dish that was clean, or
     takes a dish over the limit that wasn't over it.
+17. What a rewind says of habits comes from replaying my shift with exactly the habits that it names.
 
 ## Other rules that a user would notice
 - The clock moves only when you act. A step takes 1 second, a wipe 3, and a wash or a scrub 20.

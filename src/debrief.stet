@@ -34,6 +34,7 @@ pub type Debrief {
   habits: HabitScreen? = none,
   film: Film? = none,
 }
+  claim @recommended.is_replay_of(@review)
 
 pub fn Debrief.new(take review: Review, practiced: [Habit], previous: Score?) -> Debrief {
   selected = review.outcomes.find_where(outcome => outcome.is_affected(review.limit)) else 0
@@ -65,8 +66,8 @@ pub fn Debrief.show(edit self) {
     if ui.is_pressed(:escape) { @habits = none }
   } else {
     @summary()
-    if @traceable_choice() is some(outcome) and ui.is_pressed(:enter) {
-      @rewind = Rewind.new(@review, outcome)
+    if @can_trace_choice() and ui.is_pressed(:enter) {
+      @rewind = Rewind.new(@review, @selected, @recommended)
     }
 
     if ui.is_pressed(:char('v')) { @film = Film.of_shift(@review) }
@@ -76,9 +77,8 @@ pub fn Debrief.show(edit self) {
   }
 }
 
-fn Debrief.traceable_choice(self) -> Outcome? {
-  outcome = try @review.outcomes.get(@selected)
-  if outcome.has_stray_sesame() { outcome } else { none }
+fn Debrief.can_trace_choice(self) -> Bool {
+  @review.outcomes.get(@selected) is some(outcome) and outcome.has_stray_sesame()
 }
 
 fn Debrief.summary(edit self) {
@@ -95,7 +95,7 @@ fn Debrief.summary(edit self) {
     @dish_list()
     ui.column(() => {
       ui.label(habit_verdict(@review, @practiced, @recommended), style: palette.title)
-      if @traceable_choice() is not none {
+      if @can_trace_choice() {
         ui.styled_text([
           run("Enter", palette.key),
           run(" follow this plate backward", palette.title),

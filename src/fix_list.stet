@@ -46,10 +46,8 @@ pub fn FixList.show(edit self, log: [Entry]) {
   claim @suggestions == old @suggestions
 
   rows = @rows()
-  (chosen, _) = rows.get(@selected_row) else return ui.text(
-    "No wash or change of cloth that was tried kept this plate clean.",
-    style: palette.warning,
-  )
+  (chosen, _) = rows.get(@selected_row)
+    else return ui.text("No fix was found that removes every speck.", style: palette.warning)
 
   size = @suggestions[chosen].size
   changes: Text = if size == 1 { "this one change" } else { "these {size} changes in order" }

@@ -1,9 +1,9 @@
 // What a rewind says when it has no fix to show.
 import ./cases { Case }
 import ./habits { Habit }
-import ./helpers { Errand, with_detours }
+import ./helpers { Errand, hasty, with_detours }
 import ./lesson { Lesson, Limit }
-import ./players { Player, down, key_for, marks_on, practicing }
+import ./players { Player, after_shift, down, key_for, marks_on, practicing }
 import ./rules { Percent }
 import ./words
 
@@ -40,6 +40,33 @@ test "if no habit is recommended, the rewind names none" {
   var player = at_the_risotto(205)
   expect player.press("").contains("~ 205 specks")
   expect lines_below(player.press("\r")) == [no_fix]
+}
+
+test "a habit's one speck is worded as one, and so is the limit's" {
+  text = lesson.standard_text
+    .replace("pan      20000", "pan 15000")
+    .replace("washer  100%", "washer 99%")
+  var player = Player.new(Lesson { ..lesson.parse(text), limit: 1 })
+  expect player.work("\r" + Case.two_trips.keys()).contains("✗ 154 specks")
+  expect lines_below(player.press("\r"))[1..] == [
+    "With habit 1, this dish would have had 1 speck, in place of 154.",
+    "That's within the limit of 1 speck.",
+  ]
+}
+
+test "with the most sesame, all three lines can still be read on the smallest screen" {
+  text = lesson.standard_text
+    .replace("pan      20000", "pan 1000000000")
+    .replace("washer  100%", "washer 99%")
+  var player = after_shift(hasty, Lesson { ..lesson.parse(text), limit: 10_000_000 })
+  screen = player.press("\r")
+  expect lines_below(screen) == [
+    no_fix,
+    "With habit 1, this dish would have had 1,122,602 specks, in place of",
+    "13,629,091.",
+    "That's within the limit of 10,000,000 specks.",
+  ]
+  expect screen.contains("Esc back")
 }
 
 // A sesame-free dish's two figures on the habits screen.

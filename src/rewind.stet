@@ -6,10 +6,13 @@ import ./film { Film }
 import ./fix_list { FixList }
 import ./fixes { Fix }
 import ./floor { Spot }
+import ./habits { Habit }
+import ./lesson { Limit }
 import ./palette { run }
 import ./picture { Picture }
 import ./review { Findings, Outcome, Review }
 import ./sesame
+import ./trials { Trial, specks_with }
 import ./words
 
 const frame_time = 100ms
@@ -18,10 +21,14 @@ const frames_at_a_contact = 28
 // Sesame can lie on a handle for most of a shift, so a long leg is rewound faster.
 const max_frames_per_leg = 35
 
+// The fewer specks that the dish would have had with these habits.
+data Lessening { habits: List<Habit>, amount: Size }
+
 pub type Rewind {
   outcome: Outcome,
   routes: List<Chain>,
   fixes: FixList,
+  lessening: Lessening?,  // This is only told if there's no fix.
   route: Size = 0,
   leg: Size = 0,
   scene: Size = 0,
@@ -29,14 +36,35 @@ pub type Rewind {
   is_playing: Bool = true,
 }
 
-pub fn Rewind.new(review: Review, outcome: Outcome) -> Rewind {
-  require outcome.has_stray_sesame()
+// `dish` is a position among the review's outcomes.
+pub fn Rewind.new(review: Review, dish: Size, recommended: Trial) -> Rewind {
+  require dish < review.outcomes.size and review.outcomes[dish].has_stray_sesame()
+  proved require recommended.is_replay_of(review)
 
   // The screen is given whole routes, and whole suggestions.
-  claim review.explains(outcome.serving, result.routes, result.fixes.suggestions)
+  spec served = review.outcomes[dish]
+  claim result.outcome == served
+  claim review.explains(served.serving, result.routes, result.fixes.suggestions)
 
+  // With no fix, it's given the recommended habits if they'd have helped, and their own figure.
+  claim (result.lessening is not none)
+    == (result.fixes.suggestions.is_empty()
+      and specks_with(review, recommended.habits, served.serving) < served.amount)
+  claim if result.lessening is some(told) {
+    told.habits == recommended.habits
+      and told.amount == specks_with(review, told.habits, served.serving)
+  }
+
+  outcome = review.outcomes[dish]
   Findings { routes, suggestions } = review.investigate(outcome.serving)
-  var rewind = Rewind { outcome, routes, fixes: FixList.new(suggestions) }
+  amount = recommended.outcomes[dish].amount
+  lessening: Lessening? = if suggestions.is_empty() and amount < outcome.amount {
+    Lessening { habits: recommended.habits, amount }
+  } else {
+    none
+  }
+
+  var rewind = Rewind { outcome, routes, fixes: FixList.new(suggestions), lessening }
   rewind.start_route(review, 0)
   rewind
 }
@@ -141,7 +169,11 @@ pub fn Rewind.show(edit self, review: Review) {
   drawing.show_beside(() => @route_panel(review))
   ui.column(height: :fill, padding: (1, 0), () => {
     @narrate(review)
-    ui.column(height: :fill, () => @fixes.show(review.shift.log))
+    ui.column(height: :fill, () => {
+      @fixes.show(review.shift.log)
+      if @lessening is some(told) { told.show(@outcome, review.limit) }
+    })
+
     ui.styled_text(palette.key_row([
       ("←→", "earlier/later"),
       ("Space", if @is_playing { "pause" } else { "play" }),
@@ -176,6 +208,14 @@ fn Rewind.narrate(self, review: Review) {
   giver = leg.giver else return ui.label("That left {amount}. This is the source.")
   percent = review.rules.transfer(giver, leg.carrier)
   ui.label("{amount} ({percent}%) passed from {words.name(giver)} to {carrier}.")
+}
+
+fn Lessening.show(self, served: Outcome, limit: Limit) {
+  figures = "{words.specks(@amount)}, in place of {served.amount.with_commas()}"
+  ui.text("With {words.habit_list(@habits)}, this dish would have had {figures}.")
+  if limit > 0 and served.is_affected(limit) and @amount <= limit {
+    ui.text("That's within the limit of {words.specks(limit)}.")
+  }
 }
 
 fn Rewind.route_panel(self, review: Review) {

@@ -10,7 +10,7 @@ import ./shift { Serving }
 pub type Trial { pub readonly habits: List<Habit>, pub readonly outcomes: List<Outcome> }
 
 // The specks on a dish as it goes out, in the review's shift and rules, with just these habits.
-spec fn specks_with(review: Review, habits: [Habit], serving: Serving) -> Int {
+pub spec fn specks_with(review: Review, habits: [Habit], serving: Serving) -> Int {
   log = review.shift.log
   misses = find_misses(review.shift.scenes, habits)
   moment = retold(log, habits, misses, serving.count).size

@@ -217,7 +217,7 @@ test "if the rules let nothing work, no fix is shown" {
   loaded = lesson.parse(lesson.standard_text.replace("with soap    100%", "with soap 0%"))
   var player = after_shift(hasty, loaded)
   screen = player.press("\r\r")
-  expect screen.contains("No wash or change of cloth") and not screen.contains("✂")
+  expect screen.contains("No fix was found") and not screen.contains("✂")
 }
 
 test "no keys break the review, whatever the shift and the soap" (

@@ -41,7 +41,7 @@ def check(name, keys, expected, rules=RULES):
 
 # The search can find a few fixes, none, or one for each turn of the run.
 check("wiping the pass", WIPES, ["259 specks in Pea risotto", "ROUTE 1 OF 2", "FIX 1 OF 2 "])
-check("wiping, with weak cleaning", WIPES, ["262 specks", "No wash"], RULES.replace("100%", "99%"))
+check("wiping, with weak cleaning", WIPES, ["262 specks", "No fix"], RULES.replace("100%", "99%"))
 
 # No chore is quicker than taking a tray or putting it back, so no route can have more chances.
 check("taking and returning a tray", TRAY, ["101 specks in Pea risotto", "FIX 1 OF 14242 "])

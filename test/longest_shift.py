@@ -30,7 +30,7 @@ with Trainer("\n".join(rules)) as trainer:
     print(f"the shift took {time.monotonic() - started:.1f} s")
 
     started = time.monotonic()
-    press("\r" + UP + "\r", "No wash or change of cloth")  # One of the last two dishes is the soup.
+    press("\r" + UP + "\r", "No fix was found")  # One of the last two dishes is the soup.
     print(f"the search took {time.monotonic() - started:.1f} s")
 
     started = time.monotonic()
