@@ -1,10 +1,7 @@
 # Notes
 
 ## Open questions
-- With a limit, may recommended habits put a few specks, within it, in a dish that was clean? The
-  limit's ticket only forbids taking a dish over it, but it doesn't withdraw rule 9, which the
-  briefing also promises. So rule 9 is kept, and such a set is still ruled out. Where that set would
-  have been the best, the next best is recommended, which may have one more habit, or save fewer dishes.
+None.
 
 ## Rules that must always hold
 1. Every trace has an unbroken, time-ordered list of contacts back to its source.
@@ -16,7 +13,7 @@
 6. With the built-in rules, careful work keeps every plate clean and keeps up with the orders.
 7. Misses and reminders depend only on what I could see, never on where the sesame was.
 8. Every result shown for habits comes from replaying my shift with exactly those habits.
-9. Recommended habits never put sesame in a dish that was clean.
+9. Recommended habits never put sesame in a dish that was clean, even within the limit.
 10. With the built-in rules, and either habits 1 and 3 or all four, doing just what the "Next:" line
     says in practice serves at least 10 dishes, with none affected.
 11. A habit that I just practiced is dropped from my next practice only if I untick it.

@@ -160,6 +160,17 @@ test "habits that would put a speck in a clean dish aren't recommended, even wit
   expect rows[0].ends_with("0 specks ~ 1 speck ▲ worse") and rows[1].ends_with("~ 10 specks")
 }
 
+test "a clean dish comes first, even if that leaves another over the limit" {
+  keys = "waaa_sdddsdsssddsss_wdwwwwdwwdasaaaaaaaaa_dddwwxcddddcaasssa_sssss_wwwa__ssszzzz_aa_wddddwwwwwddwddddwd_asaawaaaaaaaa_dssdddddddsssssddsd_awaaawaawawwwwdddddasssssss_aaaa_wwwwwwdwdwxaassssssss_wdwwddwdwwwdaassssasssaaaaaa_wwdwddwwdwwddw_ddsddwd_asaaaa"
+  var player = Player.new(Lesson { ..Case.harm.lesson(), limit: 10 })
+  list = player.work("\r" + keys.replace("_", " "))
+  expect list.contains("With habit 2, you'd have kept 1 of 2 dishes within the limit.")
+
+  rows = dish_rows(player.press("h123"))
+  expect rows[0].ends_with("Tomato soup 0 specks ~ 1 speck ▲ worse")
+  expect rows[1].ends_with("~ 7 specks") and rows[2].ends_with("~ 5 specks")
+}
+
 test "the largest limit fits on the screen, with the dishes that are over it" {
   sources = "source pan 1000000000\nsource plate 1000000000\nsource counter 1000000000"
   text =
