@@ -47,7 +47,8 @@ None.
   thing, the route follows the one with the most sesame left.
 - A fix is replayed with every other contact as it was, so the time that it takes is left out.
 - A suggestion may add specks to a dish that was affected anyway, or to one that had some and stays
-  within the limit, and that isn't marked. A harmful one is left out, and no other is sought in its place.
+  within the limit, and that isn't marked. When a harmful one is left out, no other is sought in its
+  place.
 - Fetching a cloth is replayed with the storeroom door pulled on the way in and on the way out, and
   after any washing that's suggested for the same moment. No other fix takes you through a door.
 - A fix is placed by its time and by your next chore, or for a counter, by the cook's next dish if

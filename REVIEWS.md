@@ -1,4 +1,5 @@
 # Reviews
+The owner has since answered the three questions below. README.md and NOTES.md say what holds today.
 
 ## 2027-01-09, at 87193f4 (a second look: the rewind, the films and the terminal)
 No bug was found. Two gaps that NOTES.md names could hurt a helper, so they're for the owner, along
