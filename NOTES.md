@@ -6,25 +6,21 @@ None.
 ## Rules that must always hold
 1. Every trace has an unbroken, time-ordered list of contacts back to its source.
 2. Cleaning removes only what the loaded rules say it removes.
-3. A suggested fix is shown only after replaying the shift with it leaves that plate with no specks
+3. Touching only moves sesame. It never makes any, and never gets rid of any.
+4. The instructor's limit never changes where the sesame goes, or how many specks a dish has.
+5. I can't see the sesame until my shift is over. Misses and reminders depend only on what I could
+   see, never on where the sesame was.
+6. A suggested fix is shown only after replaying the shift with it leaves that plate with no specks
    at all.
-4. Touching only moves sesame. It never makes any, and never gets rid of any.
-5. I can't see the sesame until my shift is over.
-6. With the built-in rules, careful work keeps every plate clean and keeps up with the orders.
-7. Misses and reminders depend only on what I could see, never on where the sesame was.
-8. Every result shown for habits comes from replaying my shift with exactly those habits.
-9. Recommended habits never put sesame in a dish that was clean, even within the limit.
-10. With the built-in rules, and either habits 1 and 3 or all four, doing just what the "Next:" line
-    says in practice serves at least 10 dishes, with none affected.
-11. A habit that I just practiced is dropped from my next practice only if I untick it.
-12. With the built-in rules, whichever habits I practice first, following the "Next:" line and then
-    the starting ticks gives a shift with none affected by my second practice.
-13. The limit never changes where the sesame goes, or how many specks a dish has.
-14. Recommended habits never take a dish over the limit that wasn't over it.
-15. With a limit of 0, or none, no screen speaks of a limit, and one speck makes a dish affected.
-16. In its replay of the whole shift, a suggested fix never puts sesame in a dish that was clean, or
-    takes a dish over the limit that wasn't over it.
-17. What a rewind says of habits comes from replaying my shift with exactly the habits that it names.
+7. Whatever a screen says that habits would have done comes from replaying my shift with exactly those
+   habits.
+8. In a replay of the whole shift, neither a suggested fix nor the recommended habits ever put sesame
+   in a dish that was clean, even within the limit, or take a dish over the limit that wasn't over it.
+9. A habit that I just practiced is dropped from my next practice only if I untick it.
+10. With the built-in rules, careful work keeps every plate clean and keeps up with the orders. Doing
+    just what the "Next:" line says in a practice of habits 1 and 3, or of all four, serves at least 10
+    dishes with none affected. Whichever habits I practice first, following that line and then the
+    starting ticks gives a shift with none affected by my second practice.
 
 ## Other rules that a user would notice
 - The clock moves only when you act. A step takes 1 second, a wipe 3, and a wash or a scrub 20.
@@ -36,8 +32,7 @@ None.
   leaves the kitchen with its sesame, whatever the rules say.
 - You can't wash, wipe or change your cloth while you carry dishes. The sink washes an empty tray
   along with your hands.
-- A dish is clean only with no specks at all. It's affected only with more specks than the
-  instructor's limit, whoever it goes to. One that's made with sesame never counts as affected.
+- The screens speak of a limit only if it's above 0.
 - The list opens on the first affected dish, or else on the first dish.
 - Stacked dishes don't touch each other, the cook's hands carry nothing, and cooking never picks up
   what's on the prep counter. A sesame dish doesn't dirty the pass.
@@ -45,22 +40,20 @@ None.
 - A plate has a route for each contact that brought it sesame since it was last clean, apart from
   old ones of which less than half a speck is left. Further back, where several contacts fed one
   thing, the route follows the one with the most sesame left.
-- A fix is replayed with every other contact as it was, so the time that it takes is left out.
-- A suggestion may add specks to a dish that was affected anyway, or to one that had some and stays
-  within the limit, and that isn't marked. When a harmful one is left out, no other is sought in its
-  place.
+- A fix or the recommended habits may add specks to a dish that was affected anyway, or to one that had
+  some and stays within the limit. For a fix, that isn't marked. The habits screen marks it as worse, in
+  the alarm color either way.
 - Fetching a cloth is replayed with the storeroom door pulled on the way in and on the way out, and
   after any washing that's suggested for the same moment. No other fix takes you through a door.
 - A fix is placed by its time and by your next chore, or for a counter, by the cook's next dish if
   that comes first. Then it's only suggested from where you could have walked there in time.
-- The search for fixes is bounded. It may miss one, or a shorter one, and says if it found none.
-  That's likelier with weak soap or a long shift, since a suggestion has at most 10 changes.
+- The search for fixes is bounded, so it may miss one, or a shorter one. That's likelier with weak soap
+  or a long shift, since a suggestion has at most 10 changes. When a harmful suggestion is left out, no
+  other is sought in its place.
 - For the habits, a dish is clean if it looks clean. Taking or returning a tray, or wiping with even a
   fresh cloth, leaves your hands unwashed. Holding a tray, scrubbing, changing the cloth and using
   gel leave them as they were. A sink wash counts however weak the soap is.
 - Between sets of habits that tie, the lowest numbers are compared in order, so 1 and 4 beat 2 and 3.
-- Recommended habits may add specks to a dish that was affected anyway, or to one that had some and
-  stays within the limit. It's marked as worse, and that mark has the alarm color either way.
 - In practice, the "Next:" line has you keep one tray all shift. It cleans a counter before the cook
   has to stop if that's handy, and never sends you to the SINK or the LINEN but for a ticked habit.
 - Habit 2 has no job in practice. It's only named, with the other ticked habits, above that line.
