@@ -3,13 +3,13 @@
 import ./chores
 import ./events { Event }
 import ./floor { Spot, Station }
-import ./helpers { Errand, hasty, nearly_careful, way_until, with_detours, work }
 import ./kitchen { Kitchen }
 import ./lesson
-import ./players { after_shift, down }
 import ./sesame { Effect }
 import ./shift { Scene, Serving, Shift }
 import ./words
+import ./testing/players { after_shift, down }
+import ./testing/rounds { Errand, hasty, nearly_careful, way_until, with_detours, work }
 
 // What a helper would take the words to mean.
 fn meaning(advice: Str) -> List<Effect> {
@@ -177,7 +177,7 @@ fn specks_on_second_tries(round: [Errand], dish: Size) -> List<Size> {
   scenes = work(round).scenes
   for rows in read_suggestions(player.press("\x1b[H" + down.repeat(dish) + "\r")) {
     var again = Shift.new(lesson.standard.service)
-    for index, command in helpers.commands_for(round) {
+    for index, command in rounds.commands_for(round) {
       if again.servings.size > dish { break }
       for row in rows {
         if row.clock == words.clock(scenes[index].kitchen.clock) { row.carry_out(edit again) }

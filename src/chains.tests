@@ -1,5 +1,5 @@
 import ./rules { Percent }
-import ./samples { effects_from, even_rules, few_things }
+import ./testing/samples { effects_from, even_rules, few_things }
 
 const door = Thing.handle(:storeroom)
 

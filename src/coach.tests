@@ -1,11 +1,11 @@
 import random
 import ./chores { Command }
 import ./habits { all_sets, count_misses }
-import ./helpers { Errand, with_detours }
 import ./lesson { Service }
-import ./pupils
 import ./review { Review }
 import ./shift { Shift }
+import ./testing/pupils
+import ./testing/rounds { Errand, with_detours }
 
 type Practice { coach: Coach, worked: Shift }
 
@@ -94,7 +94,7 @@ test "wherever her own way has left her, the line can be followed, and gets dish
   habits = Habit.all.filter(habit => ticks[habit.number - 1])
   service = Service { ..lesson.standard.service, minutes: 20, order_interval }
   var practice = Practice.new(habits, service)
-  for command in helpers.commands_for(with_detours(detours), service).first_items(keys_ignored) {
+  for command in rounds.commands_for(with_detours(detours), service).first_items(keys_ignored) {
     practice.act(command)
   }
 

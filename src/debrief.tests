@@ -1,9 +1,9 @@
-import ./cases { Case }
-import ./helpers { Errand, careful, hasty, with_detours }
 import ./lesson
-import ./players { Marks, Player, after_shift, key_for, marks_on, practicing }
-import ./pupils { obey }
 import ./rules { Percent }
+import ./testing/cases { Case }
+import ./testing/players { Marks, Player, after_shift, key_for, marks_on, practicing }
+import ./testing/pupils { obey }
+import ./testing/rounds { Errand, careful, hasty, with_detours }
 
 fn list_after(case: Case) -> Text {
   var player = case.played()
@@ -95,7 +95,7 @@ test "after any shift, the line speaks only of what she practiced, or of what sh
   practiced = Habit.all.filter(habit => ticks is some(chosen) and chosen[Int(habit)])
   var player = if practiced.is_empty() { Player.new(loaded) } else { practicing(practiced, loaded) }
   round = if detours is some(errands) { with_detours(errands) } else { copy careful }
-  keys = helpers.commands_for(round, loaded.service).map(command => key_for(command))
+  keys = rounds.commands_for(round, loaded.service).map(command => key_for(command))
   list = player.work("\r" + keys.join(""))
 
   line = list.lines()[21].trim()

@@ -1,5 +1,5 @@
 import ./rules { Percent }
-import ./samples { effects_from, even_rules }
+import ./testing/samples { effects_from, even_rules }
 
 const everyday: List<Remedy> = [:wash_hands, :change_cloth]
 

@@ -1,7 +1,6 @@
 // Checks the habits against a model that's written from the owner's words. It never sees a chore,
 // and goes by each contact and by how the kitchen changed.
 import ./habits { Habit, all_sets, count_misses }
-import ./helpers { Errand, careful, with_detours, work }
 import ./kitchen { Kitchen }
 import ./lesson
 import ./rerun { Rerun }
@@ -10,6 +9,7 @@ import ./rules { Percent, Rules }
 import ./sesame { Effect }
 import ./shift { Shift }
 import ./trials { Trial, recommend }
+import ./testing/rounds { Errand, careful, with_detours, work }
 
 const door = Effect.touch(:hands, :handle(:storeroom))
 const pass_wipe = Effect.touch(:cloth, :counter(:pass))

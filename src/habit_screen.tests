@@ -1,8 +1,8 @@
-import ./cases { Case }
 import ./habits { all_sets }
-import ./helpers { hasty }
 import ./lesson
-import ./players { after_shift, down }
+import ./testing/cases { Case }
+import ./testing/players { after_shift, down }
+import ./testing/rounds { hasty }
 
 fn rows_of(screen: Str) -> List<Text> { screen.lines().map(line => line.words().list().join(" ")) }
 

@@ -1,9 +1,9 @@
-import ./cases { Case }
 import ./chores { Command }
 import ./floor { Station }
-import ./helpers { Errand, way_to }
 import ./lesson
 import ./shift { Shift }
+import ./testing/cases { Case }
+import ./testing/rounds { Errand, way_to }
 
 fn miss_counts(worked: Shift) -> List<Size> {
   Habit.all.map(habit => count_misses(worked.scenes, habit))

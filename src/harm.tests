@@ -1,6 +1,6 @@
 // A fix for one dish mustn't harm another. In the keys, `_` is Space.
 import ./lesson { Limit }
-import ./players { Player, down }
+import ./testing/players { Player, down }
 
 fn after_keys(keys: Str, limit: Limit = 0, text: Str = lesson.standard_text) -> Player {
   var player = Player.new(lesson.parse(text.replace("limit 0 specks", "limit {limit} specks")))

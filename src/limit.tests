@@ -1,14 +1,14 @@
 // Plays shifts under an instructor's limit.
-import ./cases { Case }
 import ./habits { Habit }
-import ./helpers { Errand, with_detours }
 import ./lesson { Lesson, Limit }
 import ./palette
-import ./players { Marks, Player, after_shift, down, left, marks_on, practicing }
-import ./pupils { obey }
 import ./review { Review }
 import ./rules { Percent }
 import ./words
+import ./testing/cases { Case }
+import ./testing/players { Marks, Player, after_shift, down, left, marks_on, practicing }
+import ./testing/pupils { obey }
+import ./testing/rounds { Errand, with_detours }
 
 fn limited(limit: Limit, text: Str = lesson.standard_text) -> Lesson {
   lesson.parse(text.replace("limit 0 specks", "limit {limit} specks"))
@@ -175,7 +175,7 @@ test "the largest limit fits on the screen, with the dishes that are over it" {
   sources = "source pan 1000000000\nsource plate 1000000000\nsource counter 1000000000"
   text =
     lesson.standard_text.replace("\nsource", "\n#").replace("100%", "0%").replace("40%", "100%")
-  var player = after_shift(helpers.hasty, limited(1_000_000_000, text + sources))
+  var player = after_shift(rounds.hasty, limited(1_000_000_000, text + sources))
   list = player.press("")
   expect list.words()
     .list()
@@ -196,7 +196,7 @@ test "on any shift, the limit changes each dish's mark and the counts, but never
     .replace("washer  100%", "washer {washer else 100}%")
     .replace("10 minutes", "5 minutes")
   (round, unlimited) = (with_detours(detours), lesson.parse(text))
-  amounts = Review.new(unlimited.rules, helpers.work(round, unlimited.service)).outcomes
+  amounts = Review.new(unlimited.rules, rounds.work(round, unlimited.service)).outcomes
     .filter(outcome => outcome.serving.order.recipe is not :sesame)
     .map(outcome => outcome.amount)
 

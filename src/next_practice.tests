@@ -1,12 +1,12 @@
 // What the habits screen starts with after a practice shift, and where that leads.
-import ./cases { Case }
 import ./habits { Habit, all_sets }
 import ./lesson
-import ./players { Marks, Player, marks_on, practicing }
-import ./pupils { obey }
 import ./review { Review }
 import ./trials { Trial, recommend }
 import ./words
+import ./testing/cases { Case }
+import ./testing/players { Marks, Player, marks_on, practicing }
+import ./testing/pupils { obey }
 
 // Takes the short shift's advice, which is habit 1 alone, and follows that practice to its end.
 fn after_first_advice() -> Player {

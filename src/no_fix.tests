@@ -1,11 +1,11 @@
 // What a rewind says when it has no fix to show.
-import ./cases { Case }
 import ./habits { Habit }
-import ./helpers { Errand, hasty, with_detours }
 import ./lesson { Lesson, Limit }
-import ./players { Player, after_shift, down, key_for, marks_on, practicing }
 import ./rules { Percent }
 import ./words
+import ./testing/cases { Case }
+import ./testing/players { Player, after_shift, down, key_for, marks_on, practicing }
+import ./testing/rounds { Errand, hasty, with_detours }
 
 const no_fix: Text = "No fix was found that removes every speck."
 const with_habit: Text = "With habit 1, this dish would have had 2 specks, in place of 205."
@@ -118,8 +118,7 @@ test "on any shift, a rewind has a fix, or else all that the habits screen shows
   // After a practice, the habits screen starts with more than the recommended habits ticked.
   practiced = Habit.all.filter(habit => ticks[Int(habit)])
   var player = if practiced.is_empty() { Player.new(loaded) } else { practicing(practiced, loaded) }
-  keys =
-    helpers.commands_for(with_detours(detours), loaded.service).map(command => key_for(command))
+  keys = rounds.commands_for(with_detours(detours), loaded.service).map(command => key_for(command))
   rows = player.work("\r" + keys.join(""))
     .lines()
     .filter(line => line.starts_with(" 11:"))

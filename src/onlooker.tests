@@ -1,13 +1,13 @@
 // Checks the shift's record against an onlooker, who never sees a chore or an event. She works out
 // what was touched and cleaned from the key, and from how the kitchen changed.
 import ./chores { Command }
-import ./helpers { Errand, careful, hasty, with_detours }
 import ./floor { Spot }
 import ./kitchen { Kitchen }
 import ./lesson { Service }
 import ./sesame { Effect }
 import ./shift { Shift }
 import ./things { Thing }
+import ./testing/rounds { Errand, careful, hasty, with_detours }
 
 fn door_near(spot: Spot) -> Thing {
   :handle(if spot.y < 7 { :storeroom } else { :dining_room })
@@ -110,7 +110,7 @@ fn watched(before: Shift, command: Command) -> Shift {
 fn watch_shift(round: [Errand], others: [Command]) {
   var worked = Shift.new(lesson.standard.service)
   expect worked.effects() == [:source(:pan(2)), :source(:plate(3))]
-  for command in helpers.commands_for(round) {
+  for command in rounds.commands_for(round) {
     for other in others { _ = watched(worked, other) }
     worked = watched(worked, command)
   }
@@ -140,7 +140,7 @@ test "the record agrees with an onlooker on any round" (detours: List<(u8, Erran
 }
 
 test "dishes that wait on the DIRTY side aren't washed with the load" {
-  worked = helpers.work(two_loads)
+  worked = rounds.work(two_loads)
   stop = worked.scenes.first_where(scene => scene.kitchen.washer is :finished) else panic("it ran")
   expect stop.kitchen.dishes_in(:at(:dirty_side)).map(dish => dish.thing) == [:pan(3), :pan(4)]
   expect worked.effects()[..stop.count].filter(effect => effect is :clean(_, :washer))

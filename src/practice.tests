@@ -1,8 +1,8 @@
 // Plays practice shifts by their keys.
-import ./cases { Case }
 import ./habits { Habit, count_misses }
-import ./players { Player }
-import ./pupils { obey }
+import ./testing/cases { Case }
+import ./testing/players { Player }
+import ./testing/pupils { obey }
 
 test "practice that's followed serves at least 10 with none affected, and is compared" {
   (ticks, served) = each(("", 12), ("24", 11))

@@ -1,5 +1,5 @@
 import ./events { Remedy }
-import ./samples { effects_from, even_rules, few_things }
+import ./testing/samples { effects_from, even_rules, few_things }
 
 const remedies: List<Remedy> = [:wash_hands, :change_cloth, :scrub(:counter(:pass))]
 

@@ -1,13 +1,13 @@
 // Checks the rewind and the films against what the review worked out.
-import ./cases { Case }
-import ./helpers { hasty, nearly_careful, work }
 import ./lesson
 import ./palette
-import ./players { after_shift, down, left, right }
 import ./rerun { Rerun }
 import ./review { Review }
 import ./sesame
 import ./words
+import ./testing/cases { Case }
+import ./testing/players { after_shift, down, left, right }
+import ./testing/rounds { hasty, nearly_careful, work }
 
 // The rows of the panel beside the kitchen, with single spaces.
 fn side_panel(screen: Str) -> List<Text> {

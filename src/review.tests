@@ -1,8 +1,8 @@
 import ./floor
-import ./helpers { Errand, careful, hasty, nearly_careful, with_detours, work }
 import ./kitchen { Kitchen }
 import ./lesson
 import ./things { Tray }
+import ./testing/rounds { Errand, careful, hasty, nearly_careful, with_detours, work }
 
 fn findings_for(round: [Errand], rules_text: Str = lesson.standard_text) -> List<Findings> {
   review = Review.new(lesson.parse(rules_text).rules, work(round))

@@ -1,4 +1,4 @@
-import ./samples { effects_from, even_rules, few_things }
+import ./testing/samples { effects_from, even_rules, few_things }
 
 const dirty_hands: List<Effect> = [:source(:pan(1)), :touch(:hands, :pan(1))]
 

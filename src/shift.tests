@@ -1,7 +1,7 @@
 import ./floor { Station }
-import ./helpers { Errand, careful, hasty, nearly_careful, with_detours, work }
 import ./rules { Cleaner }
 import ./things { Kind }
+import ./testing/rounds { Errand, careful, hasty, nearly_careful, with_detours, work }
 
 // The specks on each dish that should have had none.
 fn stray_specks(worked: Shift) -> List<Size> {
@@ -64,7 +64,7 @@ test "a step takes 1 second, a wipe 3, and a wash or a scrub 20" {
     (:sink, :go(:right), 1),
   )
   var worked = Shift.new(lesson.standard.service)
-  for step in helpers.way_to(worked.kitchen.spot, station) { _ = worked.act(step) }
+  for step in rounds.way_to(worked.kitchen.spot, station) { _ = worked.act(step) }
   started = worked.kitchen.clock
   _ = worked.act(command)
   expect worked.kitchen.clock - started == seconds

@@ -1,4 +1,4 @@
-import ./cases { Case }
+import ./testing/cases { Case }
 
 fn review_of(case: Case) -> Review { Review.new(case.lesson().rules, case.shift()) }
 

@@ -1,6 +1,6 @@
-import ./helpers { Errand, careful, hasty, nearly_careful }
-import ./players { Player, after_shift, down, key_for, left, right }
 import ./rules { Percent, Rules }
+import ./testing/players { Player, after_shift, down, key_for, left, right }
+import ./testing/rounds { Errand, careful, hasty, nearly_careful }
 
 test "the briefing comes first, and can be read again without losing the shift" {
   var player = Player.new()
@@ -62,7 +62,7 @@ test "until it's over, a shift looks the same with sesame as without" {
   var with_sesame = Player.new()
   var without = Player.new(lesson.parse(lesson.standard_text.replace("\nsource", "\n#")))
   var key = "\r"
-  for command in helpers.commands_for(hasty) {
+  for command in rounds.commands_for(hasty) {
     expect with_sesame.press(key) == without.press(key)
     expect with_sesame.frame().runs() == without.frame().runs()
     key = key_for(command)
@@ -135,7 +135,7 @@ test "a second shift has the same rules as the first, and none of its sesame" {
   var player = after_shift(hasty, loaded)
   first = player.press("")
   expect player.press("ny").contains("2:00 left")
-  keys = helpers.commands_for(hasty, loaded.service).map(command => key_for(command))
+  keys = rounds.commands_for(hasty, loaded.service).map(command => key_for(command))
   expect player.press(keys.join("")) == first
 }
 
@@ -227,7 +227,7 @@ test "no keys break the review, whatever the shift and the soap" (
 ) {
   set_time_limit(120s)
   text = lesson.standard_text.replace("100%", "{soap}%").replace("10 minutes", "3 minutes")
-  var player = after_shift(helpers.with_detours(detours), lesson.parse(text))
+  var player = after_shift(rounds.with_detours(detours), lesson.parse(text))
   keys = ["\r", "\r", "\x1b", left, left, right, down, " ", "r", "v"]
   for choice in choices {
     _ = player.press(keys[choice % keys.size])

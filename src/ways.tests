@@ -1,7 +1,7 @@
 import ./chores
 import ./events { Event }
-import ./helpers { way_until }
 import ./kitchen { Cooking }
+import ./testing/rounds { way_until }
 
 test "a way has just the door that she pulls when she walks it by the keys" {
   remedy = each(remedies)

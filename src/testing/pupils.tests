@@ -1,10 +1,10 @@
 // A pupil for the tests, who does just what the words of a "Next:" line say.
-import ./chores { Command }
-import ./floor { Spot, Station }
-import ./helpers { way_to }
-import ./lesson
+import ../chores { Command }
+import ../floor { Spot, Station }
+import ../lesson
+import ../shift { Shift }
 import ./players { Player, key_for }
-import ./shift { Shift }
+import ./rounds { way_to }
 
 // The walk to the place that's in capitals, and then the key to press there.
 pub fn commands_for(line: Str, spot: Spot) -> List<Command> {

@@ -1,8 +1,8 @@
 // The owner's example shifts for the habits. In their keys, `_` is Space.
-import ./chores { Command }
-import ./lesson { Lesson }
+import ../chores { Command }
+import ../lesson { Lesson }
+import ../shift { Shift }
 import ./players { Player, key_for }
-import ./shift { Shift }
 
 pub type Case = hasty | weak_washer | no_sesame | two_trips | door | harm
 

@@ -1,11 +1,11 @@
 // Plays the whole trainer by its keys, for the tests. A Session runs the view with no terminal.
 import extra/term_ui as ui
 import extra/tui { Frame }
-import ./chores
-import ./habits { Habit }
-import ./helpers { Errand }
-import ./lesson { Lesson }
-import ./view { App }
+import ../chores
+import ../habits { Habit }
+import ../lesson { Lesson }
+import ../view { App }
+import ./rounds { Errand }
 
 pub const left = "\x1b[D"
 pub const right = "\x1b[C"
@@ -44,7 +44,7 @@ pub table key_for(command: chores.Command) -> Str {
 pub fn after_shift(round: [Errand], loaded: Lesson = lesson.standard) -> Player {
   var player = Player.new(loaded)
   _ = player.press(
-    "\r" + helpers.commands_for(round, loaded.service).map(command => key_for(command)).join("")
+    "\r" + rounds.commands_for(round, loaded.service).map(command => key_for(command)).join("")
   )
   player
 }

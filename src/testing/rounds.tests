@@ -1,8 +1,8 @@
-// Kitchen helpers with fixed habits, who work whole shifts for the tests.
-import ./chores { Command }
-import ./floor { Direction, Spot, Station }
-import ./lesson { Service }
-import ./shift { Shift }
+// Rounds of errands, which a helper with fixed habits repeats for a whole shift.
+import ../chores { Command }
+import ../floor { Direction, Spot, Station }
+import ../lesson { Service }
+import ../shift { Shift }
 
 pub type Errand = (Station, Command)
 

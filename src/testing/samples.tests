@@ -1,7 +1,7 @@
 // Small worlds for tests to share.
-import ./rules { Cleaner, Percent, Rules }
-import ./sesame { Effect }
-import ./things { Kind, Thing }
+import ../rules { Cleaner, Percent, Rules }
+import ../sesame { Effect }
+import ../things { Kind, Thing }
 
 // Every source leaves 1,000 specks, every contact moves the same share, and only soap cleans.
 pub fn even_rules(transfer: Percent = 10, soap: Percent = 100) -> Rules {
