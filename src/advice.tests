@@ -9,7 +9,7 @@ import ./sesame { Effect }
 import ./shift { Scene, Serving, Shift }
 import ./words
 import ./testing/players { after_shift, down }
-import ./testing/rounds { Errand, hasty, nearly_careful, way_until, with_detours, work }
+import ./testing/rounds { Errand, careless, nearly_careful, way_until, with_detours, work }
 
 // What a helper would take the words to mean.
 fn meaning(advice: Str) -> List<Effect> {
@@ -153,7 +153,7 @@ fn follow_all_advice(round: [Errand], plates: Size) -> List<Row> {
 }
 
 test "doing what the screen says keeps each plate clean" {
-  expect follow_all_advice(each(hasty, nearly_careful), plates: 12).size > 12
+  expect follow_all_advice(each(careless, nearly_careful), plates: 12).size > 12
 }
 
 test "doing what the screen says works on any round" (detours: List<(u8, Errand)>) {
@@ -177,7 +177,7 @@ fn specks_on_second_tries(round: [Errand], dish: Size) -> List<Size> {
   scenes = work(round).scenes
   for rows in read_suggestions(player.press("\x1b[H" + down.repeat(dish) + "\r")) {
     var again = Shift.new(lesson.standard.service)
-    for index, command in rounds.commands_for(round) {
+    for index, command in rounds.commands_to_repeat(round) {
       if again.servings.size > dish { break }
       for row in rows {
         if row.clock == words.clock(scenes[index].kitchen.clock) { row.carry_out(edit again) }
@@ -193,7 +193,7 @@ fn specks_on_second_tries(round: [Errand], dish: Size) -> List<Size> {
 }
 
 test "a fresh cloth still helps when she has to open the storeroom door to fetch it" {
-  expect specks_on_second_tries(hasty, dish: 2) == [0, 0]
+  expect specks_on_second_tries(careless, dish: 2) == [0, 0]
 }
 
 // She wipes both counters with one cloth, and is idling at this station when the soup goes out.
@@ -212,13 +212,13 @@ test "doing what the screen says works wherever she is when the cook serves" {
 }
 
 test "a counter has to be scrubbed before the cook uses it, and not before her next chore" {
-  var player = after_shift(hasty)
+  var player = after_shift(careless)
   expect player.press("\r")
     .contains("1. 11:01:09 scrub the pass counter before the cook served plate 6")
 }
 
 test "on the smallest screen, she can scroll to each change of a long suggestion" {
-  var player = after_shift(hasty)
+  var player = after_shift(careless)
   var seen = player.press(down.repeat(4) + "\r")
   for _ in 0..8 { seen += player.press(down) }
   for row in [

@@ -21,7 +21,7 @@ fn Practice.act(edit self, command: Command) {
 // She reads the line again after this many keys, or when she has done what it said.
 fn Practice.follow(edit self, keys: Size) {
   kitchen = @worked.kitchen
-  for command in pupils.commands_for(@coach.line(kitchen), kitchen.spot).first_items(keys) {
+  for command in pupils.commands_to_obey(@coach.line(kitchen), kitchen.spot).first_items(keys) {
     @act(command)
   }
 }
@@ -94,7 +94,8 @@ test "wherever her own way has left her, the line can be followed, and gets dish
   habits = Habit.all.filter(habit => ticks[habit.number - 1])
   service = Service { ..lesson.standard.service, minutes: 20, order_interval }
   var practice = Practice.new(habits, service)
-  for command in rounds.commands_for(with_detours(detours), service).first_items(keys_ignored) {
+  for command in rounds.commands_to_repeat(with_detours(detours), service)
+      .first_items(keys_ignored) {
     practice.act(command)
   }
 

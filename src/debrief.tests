@@ -3,7 +3,7 @@ import ./rules { Percent }
 import ./testing/cases { Case }
 import ./testing/players { Marks, Player, after_shift, key_for, marks_on, practicing }
 import ./testing/pupils { obey }
-import ./testing/rounds { Errand, careful, hasty, with_detours }
+import ./testing/rounds { Errand, careful, careless, with_detours }
 
 fn list_after(case: Case) -> Text {
   var player = case.played()
@@ -32,7 +32,7 @@ test "if habits would save no dish, the list doesn't say that they would" {
 }
 
 test "the list says when no further habit was needed, or would have helped" {
-  expect list_after(each(Case.no_sesame, :harm)).contains("No further habit was needed.")
+  expect list_after(each(Case.no_sesame, :two_wipes)).contains("No further habit was needed.")
 
   // Sesame goes only from pan to plate, and the washer removes none.
   rules = """
@@ -42,7 +42,7 @@ test "the list says when no further habit was needed, or would have helped" {
     orders every 50 seconds
     order allergy Soup
     """
-  var player = after_shift(hasty, lesson.parse(rules))
+  var player = after_shift(careless, lesson.parse(rules))
   expect player.press("").contains("Further habits wouldn't have helped.")
 }
 
@@ -62,8 +62,9 @@ test "a clean practice is put down to its habits, and care in the next shift isn
 }
 
 test "a clean practice names its habit, though she didn't keep to it" {
-  var player = practicing([:wipe_pass_cleanly], Case.harm.lesson())
-  expect player.work(Case.harm.keys()).contains("You practiced habit 3, and no dish was affected.")
+  var player = practicing([:wipe_pass_cleanly], Case.two_wipes.lesson())
+  expect player.work(Case.two_wipes.keys())
+    .contains("You practiced habit 3, and no dish was affected.")
 }
 
 test "a weak washer doesn't make the habits that she practiced sound useless" {
@@ -77,7 +78,7 @@ test "a dish that habits would leave with one speck isn't kept clean" {
     .replace("pan      20000", "pan 15000")
     .replace("hands   with soap    100%", "hands with soap 99%")
   var player = Player.new(lesson.parse(text))
-  expect player.work("\r" + Case.two_trips.keys())
+  expect player.work("\r" + Case.short.keys())
     .contains("Habits would only have lessened the sesame.")
   screen = player.press("h")
   expect marks_on(screen) == Marks { ticked: [1], recommended: [1] }
@@ -95,7 +96,7 @@ test "after any shift, the line speaks only of what she practiced, or of what sh
   practiced = Habit.all.filter(habit => ticks is some(chosen) and chosen[Int(habit)])
   var player = if practiced.is_empty() { Player.new(loaded) } else { practicing(practiced, loaded) }
   round = if detours is some(errands) { with_detours(errands) } else { copy careful }
-  keys = rounds.commands_for(round, loaded.service).map(command => key_for(command))
+  keys = rounds.commands_to_repeat(round, loaded.service).map(command => key_for(command))
   list = player.work("\r" + keys.join(""))
 
   line = list.lines()[21].trim()

@@ -2,7 +2,7 @@ import ./habits { all_sets }
 import ./lesson
 import ./testing/cases { Case }
 import ./testing/players { after_shift, down }
-import ./testing/rounds { hasty }
+import ./testing/rounds { careless }
 
 fn rows_of(screen: Str) -> List<Text> { screen.lines().map(line => line.words().list().join(" ")) }
 
@@ -57,7 +57,7 @@ test "without sesame the misses are the same, and nothing is ticked" {
 }
 
 test "a dish that gets worse is marked" {
-  var player = Case.harm.played()
+  var player = Case.two_wipes.played()
   expect not player.press("h").contains("recommended")
   expect dish_rows(player.press("3"))[0].ends_with("Tomato soup 0 specks 1 speck ▲ worse")
   expect dish_rows(player.press("2"))[0].ends_with("Tomato soup 0 specks 0 specks")
@@ -65,7 +65,7 @@ test "a dish that gets worse is marked" {
 
 test "a long list scrolls, and the habits and the keys stay in sight" {
   text = lesson.standard_text.replace("10 minutes", "40 minutes").replace("0000", "00000000")
-  var player = after_shift(hasty, lesson.parse(text))
+  var player = after_shift(careless, lesson.parse(text))
   first = dish_rows(player.press("h"))
   screen = player.press(down.repeat(40))
   expect dish_rows(screen).size == first.size and dish_rows(screen)[0] > first[first.size - 1]

@@ -24,9 +24,9 @@ fn after_errands(errands: [Errand]) -> Shift {
 test "the owner's shifts have the misses that she counted" {
   (case, counts) = each(
     (Case.hasty, [6, 0, 2, 2]),
-    (:two_trips, [1, 0, 0, 0]),
+    (:short, [1, 0, 0, 0]),
     (:door, [0, 1, 0, 0]),
-    (:harm, [0, 1, 1, 2]),
+    (:two_wipes, [0, 1, 1, 2]),
   )
   expect miss_counts(case.shift()) == counts
 }

@@ -79,7 +79,7 @@ test "a dish at the limit isn't affected, and one over it is" {
 }
 
 test "a dish that's within the limit can be followed, and calls for no habit" {
-  var player = after_case(:two_trips, limited(203)), unlimited = Case.two_trips.played()
+  var player = after_case(:short, limited(203)), unlimited = Case.short.played()
   list = player.press("")
   expect verdicts(list) == ["✓ clean", "~ 203 specks"]
   expect list.contains("No further habit was needed.")
@@ -102,7 +102,7 @@ test "habits that bring a dish within the limit are enough" {
     .replace("pan      20000", "pan 15000")
     .replace("hands   with soap    100%", "hands with soap 99%")
     .replace("limit 0 specks", "limit 1 speck")
-  var player = after_case(:two_trips, lesson.parse(text))
+  var player = after_case(:short, lesson.parse(text))
   list = player.press("")
   expect verdicts(list) == ["✓ clean", "✗ 152 specks"]
   expect list.contains("Sesame was over the limit of 1 speck in 1 of 2 sesame-free dishes.")
@@ -143,15 +143,15 @@ test "a shift with no stray sesame is still called clean" {
 
 test "a dish that gets worse is marked, but its specks raise no alarm within the limit" {
   (limit, specks, alarming) = each((0, "1 speck", "1 speck ▲ worse"), (1, "~ 1 speck", "▲ worse"))
-  var player = after_case(:harm, Lesson { ..Case.harm.lesson(), limit })
+  var player = after_case(:two_wipes, Lesson { ..Case.two_wipes.lesson(), limit })
   expect dish_rows(player.press("h3"))[0].ends_with("Tomato soup 0 specks {specks} ▲ worse")
   expect alarms(edit player) == alarming
 }
 
 test "habits that would put a speck in a clean dish aren't recommended, even within the limit" {
   rest = "aaaaaa_ssssssssdddddd_aa_zzzzzz_aaaa_wwwwwwwwddddddsddddwd_saaawaaaacddczzzzzz"
-  var player = Player.new(Lesson { ..Case.harm.lesson(), limit: 10 })
-  list = player.work("\r" + Case.harm.keys() + rest.replace("_", " "))
+  var player = Player.new(Lesson { ..Case.two_wipes.lesson(), limit: 10 })
+  list = player.work("\r" + Case.two_wipes.keys() + rest.replace("_", " "))
   expect verdicts(list) == ["✓ clean", "✗ 60 specks"]
   expect list.contains("With habits 2 and 3, you'd have kept 1 of 1 dish within the limit.")
 
@@ -162,7 +162,7 @@ test "habits that would put a speck in a clean dish aren't recommended, even wit
 
 test "a clean dish comes first, even if that leaves another over the limit" {
   keys = "waaa_sdddsdsssddsss_wdwwwwdwwdasaaaaaaaaa_dddwwxcddddcaasssa_sssss_wwwa__ssszzzz_aa_wddddwwwwwddwddddwd_asaawaaaaaaaa_dssdddddddsssssddsd_awaaawaawawwwwdddddasssssss_aaaa_wwwwwwdwdwxaassssssss_wdwwddwdwwwdaassssasssaaaaaa_wwdwddwwdwwddw_ddsddwd_asaaaa"
-  var player = Player.new(Lesson { ..Case.harm.lesson(), limit: 10 })
+  var player = Player.new(Lesson { ..Case.two_wipes.lesson(), limit: 10 })
   list = player.work("\r" + keys.replace("_", " "))
   expect list.contains("With habit 2, you'd have kept 1 of 2 dishes within the limit.")
 
@@ -175,7 +175,7 @@ test "the largest limit fits on the screen, with the dishes that are over it" {
   sources = "source pan 1000000000\nsource plate 1000000000\nsource counter 1000000000"
   text =
     lesson.standard_text.replace("\nsource", "\n#").replace("100%", "0%").replace("40%", "100%")
-  var player = after_shift(rounds.hasty, limited(1_000_000_000, text + sources))
+  var player = after_shift(rounds.careless, limited(1_000_000_000, text + sources))
   list = player.press("")
   expect list.words()
     .list()

@@ -10,7 +10,7 @@ import ./testing/pupils { obey }
 
 // Takes the short shift's advice, which is habit 1 alone, and follows that practice to its end.
 fn after_first_advice() -> Player {
-  var player = Case.two_trips.played()
+  var player = Case.short.played()
   expect marks_on(player.press("h")) == Marks { ticked: [1], recommended: [1] }
   _ = player.press("py")
   _ = obey(edit player)
@@ -47,7 +47,7 @@ test "a practiced habit can be dropped, but reopening the screen ticks it again"
 
 test "a habit that she practiced but didn't keep to can have both marks" {
   var player = practicing([:wash_for_dishes, :scrub_pass])
-  list = player.work(Case.two_trips.keys())
+  list = player.work(Case.short.keys())
   expect list.contains("✗ 203 specks")
   expect list.contains("With habit 1, you'd have kept 1 of 1 affected dish clean.")
   screen = player.press("h")
@@ -69,8 +69,8 @@ test "the longest title can be read in full beside both marks" {
 }
 
 test "a practiced habit stays ticked even if its replay does harm, and that's marked" {
-  var player = practicing([:wipe_pass_cleanly], Case.harm.lesson())
-  _ = player.work(Case.harm.keys())
+  var player = practicing([:wipe_pass_cleanly], Case.two_wipes.lesson())
+  _ = player.work(Case.two_wipes.keys())
   screen = player.press("h")
   expect marks_on(screen) == Marks { ticked: [3], practiced: [3] }
   expect screen.words().list().join(" ").contains("Tomato soup 0 specks 1 speck ▲ worse")

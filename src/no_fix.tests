@@ -5,7 +5,7 @@ import ./rules { Percent }
 import ./words
 import ./testing/cases { Case }
 import ./testing/players { Player, after_shift, down, key_for, marks_on, practicing }
-import ./testing/rounds { Errand, hasty, with_detours }
+import ./testing/rounds { Errand, careless, with_detours }
 
 const no_fix: Text = "No fix was found that removes every speck."
 const with_habit: Text = "With habit 1, this dish would have had 2 specks, in place of 205."
@@ -18,7 +18,7 @@ fn lines_below(screen: Str) -> List<Text> {
 // The short shift with a weak washer, on the list with the risotto chosen.
 fn at_the_risotto(limit: Limit) -> Player {
   var player = Player.new(Lesson { ..Case.weak_washer.lesson(), limit })
-  _ = player.work("\r" + Case.two_trips.keys())
+  _ = player.work("\r" + Case.short.keys())
   _ = player.press(down.repeat(2))
   player
 }
@@ -47,7 +47,7 @@ test "a habit's one speck is worded as one, and so is the limit's" {
     .replace("pan      20000", "pan 15000")
     .replace("washer  100%", "washer 99%")
   var player = Player.new(Lesson { ..lesson.parse(text), limit: 1 })
-  expect player.work("\r" + Case.two_trips.keys()).contains("✗ 154 specks")
+  expect player.work("\r" + Case.short.keys()).contains("✗ 154 specks")
   expect lines_below(player.press("\r"))[1..] == [
     "With habit 1, this dish would have had 1 speck, in place of 154.",
     "That's within the limit of 1 speck.",
@@ -58,7 +58,7 @@ test "with the most sesame, all three lines can still be read on the smallest sc
   text = lesson.standard_text
     .replace("pan      20000", "pan 1000000000")
     .replace("washer  100%", "washer 99%")
-  var player = after_shift(hasty, Lesson { ..lesson.parse(text), limit: 10_000_000 })
+  var player = after_shift(careless, Lesson { ..lesson.parse(text), limit: 10_000_000 })
   screen = player.press("\r")
   expect lines_below(screen) == [
     no_fix,
@@ -118,7 +118,8 @@ test "on any shift, a rewind has a fix, or else all that the habits screen shows
   // After a practice, the habits screen starts with more than the recommended habits ticked.
   practiced = Habit.all.filter(habit => ticks[Int(habit)])
   var player = if practiced.is_empty() { Player.new(loaded) } else { practicing(practiced, loaded) }
-  keys = rounds.commands_for(with_detours(detours), loaded.service).map(command => key_for(command))
+  keys = rounds.commands_to_repeat(with_detours(detours), loaded.service)
+    .map(command => key_for(command))
   rows = player.work("\r" + keys.join(""))
     .lines()
     .filter(line => line.starts_with(" 11:"))

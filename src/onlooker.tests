@@ -7,7 +7,7 @@ import ./lesson { Service }
 import ./sesame { Effect }
 import ./shift { Shift }
 import ./things { Thing }
-import ./testing/rounds { Errand, careful, hasty, with_detours }
+import ./testing/rounds { Errand, careful, careless, with_detours }
 
 fn door_near(spot: Spot) -> Thing {
   :handle(if spot.y < 7 { :storeroom } else { :dining_room })
@@ -110,7 +110,7 @@ fn watched(before: Shift, command: Command) -> Shift {
 fn watch_shift(round: [Errand], others: [Command]) {
   var worked = Shift.new(lesson.standard.service)
   expect worked.effects() == [:source(:pan(2)), :source(:plate(3))]
-  for command in rounds.commands_for(round) {
+  for command in rounds.commands_to_repeat(round) {
     for other in others { _ = watched(worked, other) }
     worked = watched(worked, command)
   }
@@ -132,7 +132,7 @@ const two_loads: List<Errand> = [
 ]
 
 test "the record has all that an onlooker sees, and nothing else" {
-  watch_shift(each(hasty, careful, two_loads), [:work, :wipe, :scrub, :wait])
+  watch_shift(each(careless, careful, two_loads), [:work, :wipe, :scrub, :wait])
 }
 
 test "the record agrees with an onlooker on any round" (detours: List<(u8, Errand)>) {

@@ -7,7 +7,7 @@ import ./sesame
 import ./words
 import ./testing/cases { Case }
 import ./testing/players { after_shift, down, left, right }
-import ./testing/rounds { hasty, nearly_careful, work }
+import ./testing/rounds { careless, nearly_careful, work }
 
 // The rows of the panel beside the kitchen, with single spaces.
 fn side_panel(screen: Str) -> List<Text> {
@@ -19,7 +19,7 @@ fn side_panel(screen: Str) -> List<Text> {
 }
 
 test "the rewind tells each contact of each route, with its time and its specks" {
-  round = each(hasty, nearly_careful)
+  round = each(careless, nearly_careful)
   review = Review.new(lesson.standard.rules, work(round))
   row = each(2, 11)
   routes = review.investigate(review.shift.servings[row]).routes
@@ -63,8 +63,8 @@ test "at a contact, the rewind shows the kitchen just after it" {
 }
 
 test "the film of the shift counts the specks on the things that have the most" {
-  worked = work(hasty)
-  var player = after_shift(hasty)
+  worked = work(careless)
+  var player = after_shift(careless)
   _ = player.press("v")
   for skips in 1..40 {
     scene = worked.scenes[5 * skips]
@@ -78,11 +78,11 @@ test "the film of the shift counts the specks on the things that have the most" 
 }
 
 test "the film of a suggestion makes each of its changes in its turn, and ends clean" {
-  review = Review.new(lesson.standard.rules, work(hasty))
+  review = Review.new(lesson.standard.rules, work(careless))
   [first, changes] = review.investigate(review.shift.servings[5]).suggestions else panic("two ways")
   expect changes.size == 5
 
-  var player = after_shift(hasty)
+  var player = after_shift(careless)
   var screen = player.press(down.repeat(4) + "\r" + down.repeat(first.size) + "\r")
   for _ in 0..60 {
     now = screen.lines()[0].words().last() else panic("the title has a clock")
@@ -160,7 +160,7 @@ test "the key for later goes back to the dish as it's served, and no further" {
 test "the rewind's clock only runs back, unless she asks for later" (choices: List<u8>) {
   set_time_limit(120s)
   short = lesson.parse(lesson.standard_text.replace("10 minutes", "4 minutes"))
-  var player = after_shift(each(hasty, nearly_careful), short)
+  var player = after_shift(each(careless, nearly_careful), short)
   var before = clock_on(player.press("\r"))
   for choice in choices.first_items(8) {
     // It plays for a while before each key. That stops it, and Space sets it going again.
@@ -182,7 +182,7 @@ test "the rewind's clock only runs back, unless she asks for later" (choices: Li
 }
 
 test "left to play, the rewind's clock never runs forward" {
-  var player = after_shift(each(hasty, nearly_careful))
+  var player = after_shift(each(careless, nearly_careful))
   _ = player.press("\r")
   times = List.filled_by(400, _ => clock_on(player.watch(100ms)))
   expect times.reversed().is_sorted() and player.press("").contains("This is the source")

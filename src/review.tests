@@ -2,7 +2,7 @@ import ./floor
 import ./kitchen { Kitchen }
 import ./lesson
 import ./things { Tray }
-import ./testing/rounds { Errand, careful, hasty, nearly_careful, with_detours, work }
+import ./testing/rounds { Errand, careful, careless, nearly_careful, with_detours, work }
 
 fn findings_for(round: [Errand], rules_text: Str = lesson.standard_text) -> List<Findings> {
   review = Review.new(lesson.parse(rules_text).rules, work(round))
@@ -19,7 +19,7 @@ test "washing after she starts the washer leaves sesame waiting on its handle" {
 }
 
 test "the instructor's rules decide what's affected, and what would have helped" {
-  expect findings_for(hasty, lesson.standard_text.replace("\nsource", "\n#")).is_empty()
+  expect findings_for(careless, lesson.standard_text.replace("\nsource", "\n#")).is_empty()
   found =
     findings_for(nearly_careful, lesson.standard_text.replace("with soap    100%", "with soap 0%"))
   expect not found.is_empty() and found.all(findings => findings.suggestions.is_empty())
@@ -49,7 +49,7 @@ test "a helper who never puts her tray down still gets a fix" {
 }
 
 test "one cloth for both counters calls for a new cloth, and clean hands to hold it" {
-  first = findings_for(hasty)[0]
+  first = findings_for(careless)[0]
   expect first.routes[0].map(leg => leg.carrier)[1..] == [:counter(:pass), :cloth, :counter(:prep)]
   expect first.suggestions.map(suggestion => suggestion.map(fix => fix.remedy))
     == [[:scrub(:counter(:pass))], [:wash_hands, :change_cloth]]

@@ -1,7 +1,7 @@
 import ./floor { Station }
 import ./rules { Cleaner }
 import ./things { Kind }
-import ./testing/rounds { Errand, careful, hasty, nearly_careful, with_detours, work }
+import ./testing/rounds { Errand, careful, careless, nearly_careful, with_detours, work }
 
 // The specks on each dish that should have had none.
 fn stray_specks(worked: Shift) -> List<Size> {
@@ -18,7 +18,7 @@ test "if she does nothing, the cook runs out of pans and orders pile up" {
 }
 
 test "messy counters stop the cook" {
-  worked = work(hasty.filter(errand => errand.1 is not :wipe))
+  worked = work(careless.filter(errand => errand.1 is not :wipe))
   expect worked.kitchen.served == 3 and cook.needs(worked.kitchen) == [:tidy_prep, :tidy_pass]
 }
 
@@ -35,7 +35,7 @@ test "careful work keeps every plate clean, and keeps up" {
 }
 
 test "bad habits put sesame in dishes that never had it" {
-  expect stray_specks(work(each(hasty, nearly_careful))).count(specks => specks > 0) >= 3
+  expect stray_specks(work(each(careless, nearly_careful))).count(specks => specks > 0) >= 3
 }
 
 test "the instructor can write a rule for all that happens" (detours: List<(u8, Errand)>) {
@@ -71,7 +71,7 @@ test "a step takes 1 second, a wipe 3, and a wash or a scrub 20" {
 }
 
 test "each rule that the instructor can write applies to something that can happen" {
-  effects = work(hasty).effects()
+  effects = work(careless).effects()
     + work(careful + [(:washer, :wipe), (:washer, :scrub), (:red_stand, :work), (:sink, :work)])
       .effects()
   kind = each(Kind.all)

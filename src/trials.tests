@@ -27,7 +27,7 @@ test "habits can't make up for a weak washer" {
 }
 
 test "one wash covers two trips to CLEAN" {
-  expect stray_specks(:two_trips, []) == [0, 203] and stray_specks(:two_trips, [1]) == [0, 0]
+  expect stray_specks(:short, []) == [0, 203] and stray_specks(:short, [1]) == [0, 0]
 }
 
 test "sesame on the storeroom door gets past a wash for CLEAN" {
@@ -36,21 +36,21 @@ test "sesame on the storeroom door gets past a wash for CLEAN" {
 }
 
 test "fetching a cloth through a soiled door does harm" {
-  expect stray_specks(:harm, []) == [0] and stray_specks(:harm, [3]) == [1]
-  expect stray_specks(:harm, [2, 3]) == [0]
+  expect stray_specks(:two_wipes, []) == [0] and stray_specks(:two_wipes, [3]) == [1]
+  expect stray_specks(:two_wipes, [2, 3]) == [0]
 }
 
 test "each of the owner's shifts gets her recommendation" {
   expect recommend(review_of(:hasty)).habits == numbered([1, 3])
   expect recommend(review_of(:weak_washer)).habits == numbered([1, 3])
   expect recommend(review_of(:no_sesame)).habits.is_empty()
-  expect recommend(review_of(:two_trips)).habits == numbered([1])
+  expect recommend(review_of(:short)).habits == numbered([1])
   expect recommend(review_of(:door)).habits == numbered([2])
-  expect recommend(review_of(:harm)).habits.is_empty()
+  expect recommend(review_of(:two_wipes)).habits.is_empty()
 }
 
 test "a set that affects a clean dish is ruled out" {
-  harmed = review_of(:harm)
+  harmed = review_of(:two_wipes)
   expect not Trial.new(harmed, numbered([3])).is_harmless(harmed)
   expect Trial.new(harmed, numbered([2, 3])).is_harmless(harmed)
 }

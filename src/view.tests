@@ -1,6 +1,6 @@
 import ./rules { Percent, Rules }
 import ./testing/players { Player, after_shift, down, key_for, left, right }
-import ./testing/rounds { Errand, careful, hasty, nearly_careful }
+import ./testing/rounds { Errand, careful, careless, nearly_careful }
 
 test "the briefing comes first, and can be read again without losing the shift" {
   var player = Player.new()
@@ -62,7 +62,7 @@ test "until it's over, a shift looks the same with sesame as without" {
   var with_sesame = Player.new()
   var without = Player.new(lesson.parse(lesson.standard_text.replace("\nsource", "\n#")))
   var key = "\r"
-  for command in rounds.commands_for(hasty) {
+  for command in rounds.commands_to_repeat(careless) {
     expect with_sesame.press(key) == without.press(key)
     expect with_sesame.frame().runs() == without.frame().runs()
     key = key_for(command)
@@ -121,7 +121,7 @@ const one_speck_rules = """
   """
 
 test "a single speck is listed, and has a route and a fix" {
-  var player = after_shift(hasty, lesson.parse(one_speck_rules))
+  var player = after_shift(careless, lesson.parse(one_speck_rules))
   screen = player.press("")
   expect screen.contains("Sesame reached 1 of 1 dish ") and screen.contains("1 went to a guest")
   expect screen.contains("✗ 1 speck\n") and screen.count("clean") == 1
@@ -132,10 +132,10 @@ test "a single speck is listed, and has a route and a fix" {
 
 test "a second shift has the same rules as the first, and none of its sesame" {
   loaded = lesson.parse(one_speck_rules)
-  var player = after_shift(hasty, loaded)
+  var player = after_shift(careless, loaded)
   first = player.press("")
   expect player.press("ny").contains("2:00 left")
-  keys = rounds.commands_for(hasty, loaded.service).map(command => key_for(command))
+  keys = rounds.commands_to_repeat(careless, loaded.service).map(command => key_for(command))
   expect player.press(keys.join("")) == first
 }
 
@@ -147,7 +147,7 @@ test "a careful shift is praised, and an empty one isn't" {
 }
 
 test "the whole shift plays back with the sesame in color" {
-  var player = after_shift(hasty)
+  var player = after_shift(careless)
   expect player.press("v").contains("20,000")
   expect not player.text_in(palette.heat(1000)).contains("your hands")
   expect player.watch(1200ms).contains("You picked up pan 4.")
@@ -207,7 +207,7 @@ test "a fix is marked on the route, and can be watched" {
 }
 
 test "fixes that only work together are listed together" {
-  var player = after_shift(hasty)
+  var player = after_shift(careless)
   screen = player.press("\r{down}")
   expect screen.contains("these 2 changes in order")
     and screen.contains("change your cloth before you wiped the pass counter")
@@ -215,7 +215,7 @@ test "fixes that only work together are listed together" {
 
 test "if the rules let nothing work, no fix is shown" {
   loaded = lesson.parse(lesson.standard_text.replace("with soap    100%", "with soap 0%"))
-  var player = after_shift(hasty, loaded)
+  var player = after_shift(careless, loaded)
   screen = player.press("\r\r")
   expect screen.contains("No fix was found") and not screen.contains("✂")
 }

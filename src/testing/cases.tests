@@ -4,7 +4,7 @@ import ../lesson { Lesson }
 import ../shift { Shift }
 import ./players { Player, key_for }
 
-pub type Case = hasty | weak_washer | no_sesame | two_trips | door | harm
+pub type Case = hasty | weak_washer | no_sesame | short | door | two_wipes
 
 const hasty_lines: List<Text> = [
   "ss_wwwaaa_ssssssssdddddd_aa_wwwwwwwwaaaa_ssssssssdddddd_aa_aaaa_wwwwwwwddddddddddwd_",
@@ -18,9 +18,9 @@ const hasty_lines: List<Text> = [
 pub fn Case.keys(self) -> Text {
   written: Text = match self {
     :hasty | :weak_washer | :no_sesame => hasty_lines.join("")
-    :two_trips => "waaa_ssssssssdddddd_wwwaawwwwwaaaa_ssssssssdddddd_aa_zzzzzz_aaaa_wwwwwwwddddddddddwd_saaasssssssaaaaaaaa_wwwwwwwddddddddddwd_zzzz"
+    :short => "waaa_ssssssssdddddd_wwwaawwwwwaaaa_ssssssssdddddd_aa_zzzzzz_aaaa_wwwwwwwddddddddddwd_saaasssssssaaaaaaaa_wwwwwwwddddddddddwd_zzzz"
     :door => "waaa_ssssssssdddddd_aa_wwwwwwwdddddddd_zzzzaaaasssssssaaaa_wwwaaaawwa_sssss_wwwwwwwdddddddddddwd_zzzzz"
-    :harm => "waaa_ssssssssdddddd_wwwdwwwwddddd_aaaasaaaaaaaaa_wwdddddddcczzzzzzzzzz"
+    :two_wipes => "waaa_ssssssssdddddd_wwwdwwwwddddd_aaaasaaaaaaaaa_wwdddddddcczzzzzzzzzz"
   }
 
   written.replace("_", " ")
@@ -31,8 +31,8 @@ pub fn Case.lesson(self) -> Lesson {
   edited: Text = match self {
     :weak_washer => text.replace("with washer  100%", "with washer 99%")
     :no_sesame => text.replace("\nsource", "\n#")
-    :harm => text.replace("every 50 seconds", "every 90 seconds")
-    :hasty | :two_trips | :door => text
+    :two_wipes => text.replace("every 50 seconds", "every 90 seconds")
+    :hasty | :short | :door => text
   }
 
   lesson.parse(edited) catch e { panic("{e.message}") }

@@ -44,7 +44,8 @@ pub table key_for(command: chores.Command) -> Str {
 pub fn after_shift(round: [Errand], loaded: Lesson = lesson.standard) -> Player {
   var player = Player.new(loaded)
   _ = player.press(
-    "\r" + rounds.commands_for(round, loaded.service).map(command => key_for(command)).join("")
+    "\r"
+      + rounds.commands_to_repeat(round, loaded.service).map(command => key_for(command)).join("")
   )
   player
 }

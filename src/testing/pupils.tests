@@ -7,7 +7,7 @@ import ./players { Player, key_for }
 import ./rounds { way_to }
 
 // The walk to the place that's in capitals, and then the key to press there.
-pub fn commands_for(line: Str, spot: Spot) -> List<Command> {
+pub fn commands_to_obey(line: Str, spot: Spot) -> List<Command> {
   key: Command = if line.contains("(c)") {
     :wipe
   } else if line.contains("(x)") {
@@ -35,7 +35,7 @@ fn next_line(screen: Str) -> Text {
 pub fn obey(edit player: Player, keys: Size = 1) -> Shift {
   var worked = Shift.new(lesson.standard.service), screen = player.press("")
   while not worked.is_over() {
-    commands = commands_for(next_line(screen), worked.kitchen.spot)
+    commands = commands_to_obey(next_line(screen), worked.kitchen.spot)
     for command in commands.first_items(keys) {
       if worked.is_over() { break }
       _ = worked.act(command) catch e { panic("refused: {e}") }

@@ -7,7 +7,7 @@ import ../shift { Shift }
 pub type Errand = (Station, Command)
 
 // One tray and one cloth for everything, and gel in place of soap.
-pub const hasty: List<Errand> = [
+pub const careless: List<Errand> = [
   (:red_stand, :work),
   (:stove, :work),
   (:hatch, :work),
@@ -84,7 +84,10 @@ pub fn way_until(start: Spot, is_there: fn(Spot) -> Bool) -> List<Command> {
 }
 
 // Repeats a round of errands until the shift is over, and returns the commands that worked.
-pub fn commands_for(round: [Errand], service: Service = lesson.standard.service) -> List<Command> {
+pub fn commands_to_repeat(
+  round: [Errand],
+  service: Service = lesson.standard.service,
+) -> List<Command> {
   var worked = Shift.new(service), done = List<Command>()
   loop {
     for (station, last) in round {
@@ -110,7 +113,7 @@ fn attempt(edit worked: Shift, edit done: List<Command>, command: Command) {
 
 pub fn work(round: [Errand], service: Service = lesson.standard.service) -> Shift {
   var worked = Shift.new(service)
-  for command in commands_for(round, service) {
+  for command in commands_to_repeat(round, service) {
     _ = worked.act(command) catch e { panic("refused: {e}") }
   }
 
@@ -119,7 +122,7 @@ pub fn work(round: [Errand], service: Service = lesson.standard.service) -> Shif
 
 // A working round with generated errands mixed in. Wholly random ones would rarely wash a dish.
 pub fn with_detours(detours: [(u8, Errand)]) -> List<Errand> {
-  var round = copy hasty
+  var round = copy careless
   for (position, errand) in detours { round.insert(position % round.size, errand) }
   round
 }
