@@ -1,12 +1,15 @@
 import ./lesson
 import ./rules { Percent }
 import ./testing/cases { Case }
+import ./testing/lessons {
+  lesson_with, no_sesame, one_speck_after_a_wash, slow_orders, washer_at, weak_washer,
+}
 import ./testing/players { Marks, Player, after_shift, key_for, marks_on, practicing }
 import ./testing/pupils { obey }
 import ./testing/rounds { Errand, careful, careless, with_detours }
 
-fn list_after(case: Case) -> Text {
-  var player = case.played()
+fn list_after(case: Case, changes: [Text] = []) -> Text {
+  var player = case.played(lesson_with(changes))
   player.press("")
 }
 
@@ -17,8 +20,7 @@ test "the list says how many affected dishes habits would have kept clean" {
 }
 
 test "a dish that habits would only have lessened isn't counted as kept clean" {
-  text = lesson.standard_text.replace("plate   with washer  100%", "plate with washer 99%")
-  var player = Player.new(lesson.parse(text))
+  var player = Player.new(lesson_with(["clean plate with washer 99%"]))
   expect player.press("\r" + Case.hasty.keys()).contains("you'd have kept 1 of 6 affected dishes")
 
   // The soup was clean anyway.
@@ -26,13 +28,14 @@ test "a dish that habits would only have lessened isn't counted as kept clean" {
 }
 
 test "if habits would save no dish, the list doesn't say that they would" {
-  screen = list_after(:weak_washer)
+  screen = list_after(:hasty, weak_washer)
   expect screen.contains("Habits would only have lessened the sesame.")
     and not screen.contains("kept")
 }
 
 test "the list says when no further habit was needed, or would have helped" {
-  expect list_after(each(Case.no_sesame, :two_wipes)).contains("No further habit was needed.")
+  expect list_after(:hasty, no_sesame).contains("No further habit was needed.")
+  expect list_after(:two_wipes, slow_orders).contains("No further habit was needed.")
 
   // Sesame goes only from pan to plate, and the washer removes none.
   rules = """
@@ -62,22 +65,19 @@ test "a clean practice is put down to its habits, and care in the next shift isn
 }
 
 test "a clean practice names its habit, though she didn't keep to it" {
-  var player = practicing([:wipe_pass_cleanly], Case.two_wipes.lesson())
+  var player = practicing([:wipe_pass_cleanly], lesson_with(slow_orders))
   expect player.work(Case.two_wipes.keys())
     .contains("You practiced habit 3, and no dish was affected.")
 }
 
 test "a weak washer doesn't make the habits that she practiced sound useless" {
-  var player = practicing([:wash_for_dishes, :wipe_pass_cleanly], Case.weak_washer.lesson())
+  var player = practicing([:wash_for_dishes, :wipe_pass_cleanly], lesson_with(weak_washer))
   _ = obey(edit player)
   expect player.press("").contains("Further habits wouldn't have helped.")
 }
 
 test "a dish that habits would leave with one speck isn't kept clean" {
-  text = lesson.standard_text
-    .replace("pan      20000", "pan 15000")
-    .replace("hands   with soap    100%", "hands with soap 99%")
-  var player = Player.new(lesson.parse(text))
+  var player = Player.new(lesson_with(one_speck_after_a_wash))
   expect player.work("\r" + Case.short.keys())
     .contains("Habits would only have lessened the sesame.")
   screen = player.press("h")
@@ -91,8 +91,7 @@ test "after any shift, the line speaks only of what she practiced, or of what sh
   washer: Percent?,
 ) {
   set_time_limit(120s)
-  text = lesson.standard_text.replace("washer  100%", "washer {washer else 100}%")
-  loaded = lesson.parse(text.replace("10 minutes", "5 minutes"))
+  loaded = lesson_with(washer_at(washer else 100) + ["shift 5 minutes"])
   practiced = Habit.all.filter(habit => ticks is some(chosen) and chosen[Int(habit)])
   var player = if practiced.is_empty() { Player.new(loaded) } else { practicing(practiced, loaded) }
   round = if detours is some(errands) { with_detours(errands) } else { copy careful }

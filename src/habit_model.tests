@@ -2,13 +2,13 @@
 // and goes by each contact and by how the kitchen changed.
 import ./habits { Habit, all_sets, count_misses }
 import ./kitchen { Kitchen }
-import ./lesson
 import ./rerun { Rerun }
 import ./review { Review }
 import ./rules { Percent, Rules }
 import ./sesame { Effect }
 import ./shift { Shift }
 import ./trials { Trial, recommend }
+import ./testing/lessons { cleaning_at, lesson_with }
 import ./testing/rounds { Errand, careful, with_detours, work }
 
 const door = Effect.touch(:hands, :handle(:storeroom))
@@ -89,12 +89,8 @@ fn Model.amounts(self, rules: Rules) -> List<Size> {
   amounts
 }
 
-fn rules_with(cleaning: Percent) -> Rules {
-  lesson.parse(lesson.standard_text.replace("100%", "{cleaning}%")).rules
-}
-
 fn check(round: [Errand], habits: [Habit], cleaning: Percent) {
-  (rules, worked) = (rules_with(cleaning), work(round))
+  (rules, worked) = (lesson_with(cleaning_at(cleaning)).rules, work(round))
   expected = modeled(worked, habits)
   expect Rerun.new(worked, habits).effects == expected.effects
   expect Trial.new(Review.new(rules, worked), habits).outcomes.map(outcome => outcome.amount)
@@ -132,7 +128,7 @@ test "the recommendation is what's left when the sets are sifted by each rule in
     round = careful + detours.first_items(3).map(((_, errand)) => errand)
   }
 
-  (rules, worked) = (rules_with(cleaning else 100), work(round))
+  (rules, worked) = (lesson_with(cleaning_at(cleaning else 100)).rules, work(round))
   recipes = worked.servings.map(serving => serving.order.recipe)
   plain = List.filled_by(recipes.size, i => i).filter(i => recipes[i] is not :sesame)
   served = modeled(worked, []).amounts(rules)

@@ -1,6 +1,7 @@
 import ./habits { all_sets }
 import ./lesson
 import ./testing/cases { Case }
+import ./testing/lessons { lesson_with, no_sesame, slow_orders, weak_washer }
 import ./testing/players { after_shift, down }
 import ./testing/rounds { careless }
 
@@ -24,8 +25,8 @@ test "the screen has each habit's misses, and starts with the recommended ones t
 }
 
 test "the specks that are shown are those of the habits that are ticked" {
-  (case, habits) = (each(Case.hasty, :weak_washer), each(all_sets))
-  var player = case.played()
+  (loaded, habits) = (each(lesson.standard, lesson_with(weak_washer)), each(all_sets))
+  var player = Case.hasty.played(loaded)
 
   // Both shifts start with 1 and 3 ticked.
   screen = player.press("h13" + habits.reversed().map(habit => "{habit.number}").join(""))
@@ -35,7 +36,7 @@ test "the specks that are shown are those of the habits that are ticked" {
     expect row.contains("recommended") == (habit.number is 1 | 3)
   }
 
-  review = Review.new(case.lesson().rules, case.shift())
+  review = Review.new(loaded.rules, Case.hasty.shift(loaded))
   replayed = Trial.new(review, habits).outcomes
   var rows = dish_rows(screen)
   for i, served in review.outcomes {
@@ -50,22 +51,22 @@ test "the specks that are shown are those of the habits that are ticked" {
 }
 
 test "without sesame the misses are the same, and nothing is ticked" {
-  var player = Case.no_sesame.played()
+  var player = Case.hasty.played(lesson_with(no_sesame))
   screen = player.press("h")
   expect rows_of(screen)[3..7].map(row => row.last_bytes(2)) == [" 6", " 0", " 2", " 2"]
   expect not screen.contains("[x]")
 }
 
 test "a dish that gets worse is marked" {
-  var player = Case.two_wipes.played()
+  var player = Case.two_wipes.played(lesson_with(slow_orders))
   expect not player.press("h").contains("recommended")
   expect dish_rows(player.press("3"))[0].ends_with("Tomato soup 0 specks 1 speck ▲ worse")
   expect dish_rows(player.press("2"))[0].ends_with("Tomato soup 0 specks 0 specks")
 }
 
 test "a long list scrolls, and the habits and the keys stay in sight" {
-  text = lesson.standard_text.replace("10 minutes", "40 minutes").replace("0000", "00000000")
-  var player = after_shift(careless, lesson.parse(text))
+  loaded = lesson_with(["shift 40 minutes", "source pan 200000000", "source plate 100000000"])
+  var player = after_shift(careless, loaded)
   first = dish_rows(player.press("h"))
   screen = player.press(down.repeat(40))
   expect dish_rows(screen).size == first.size and dish_rows(screen)[0] > first[first.size - 1]

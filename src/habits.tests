@@ -3,6 +3,7 @@ import ./floor { Station }
 import ./lesson
 import ./shift { Shift }
 import ./testing/cases { Case }
+import ./testing/lessons { lesson_with, slow_orders }
 import ./testing/rounds { Errand, way_to }
 
 fn miss_counts(worked: Shift) -> List<Size> {
@@ -22,13 +23,10 @@ fn after_errands(errands: [Errand]) -> Shift {
 }
 
 test "the owner's shifts have the misses that she counted" {
-  (case, counts) = each(
-    (Case.hasty, [6, 0, 2, 2]),
-    (:short, [1, 0, 0, 0]),
-    (:door, [0, 1, 0, 0]),
-    (:two_wipes, [0, 1, 1, 2]),
-  )
-  expect miss_counts(case.shift()) == counts
+  expect miss_counts(Case.hasty.shift()) == [6, 0, 2, 2]
+  expect miss_counts(Case.short.shift()) == [1, 0, 0, 0]
+  expect miss_counts(Case.door.shift()) == [0, 1, 0, 0]
+  expect miss_counts(Case.two_wipes.shift(lesson_with(slow_orders))) == [0, 1, 1, 2]
 }
 
 // This leaves two clean pans on the CLEAN side.

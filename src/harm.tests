@@ -1,9 +1,9 @@
 // A fix for one dish mustn't harm another. In the keys, `_` is Space.
-import ./lesson { Limit }
+import ./testing/lessons { lesson_with }
 import ./testing/players { Player, down }
 
-fn after_keys(keys: Str, limit: Limit = 0, text: Str = lesson.standard_text) -> Player {
-  var player = Player.new(lesson.parse(text.replace("limit 0 specks", "limit {limit} specks")))
+fn after_keys(keys: Str, changes: [Text] = []) -> Player {
+  var player = Player.new(lesson_with(changes))
   player.session.resize((120, 70))  // So that no row is wrapped, or scrolled out of sight.
   _ = player.work("\r" + keys.replace("_", " "))
   player
@@ -39,7 +39,7 @@ test "a fix that would put sesame in a later dish isn't suggested" {
 }
 
 test "a fix that would put sesame in an earlier dish isn't suggested, even within the limit" {
-  var player = after_keys(omelette_last, limit: each(0, 100))
+  var player = after_keys(omelette_last, ["limit {each(0, 100)} specks"])
   screen = rewind_of(edit player, 3)
   expect screen.contains("38 specks in Herb omelette")
   expect advice_on(screen) == [
@@ -51,8 +51,7 @@ test "a fix that would put sesame in an earlier dish isn't suggested, even withi
 
 test "a fix may add a speck to a dish that had one, unless that takes it over the limit" {
   (limit, is_suggested) = each((0, true), (1, false), (2, true))
-  weak_soap = lesson.standard_text.replace("hands   with soap    100%", "hands with soap 99%")
-  var player = after_keys(omelette_last, limit, weak_soap)
+  var player = after_keys(omelette_last, ["clean hands with soap 99%", "limit {limit} specks"])
   expect player.press("")
     .lines()
     .any(line => line.contains("risotto") and line.contains(" 1 speck"))

@@ -1,3 +1,5 @@
+import ./testing/lessons { text_without_limit }
+
 const shortest = "shift 2 minutes\norders every 30 seconds\norder plain Leek soup\n"
 
 fn refusal(text: Str) -> Text {
@@ -20,7 +22,7 @@ test "a limit line sets just the limit" (limit: Limit) {
 }
 
 test "the limit is 0 unless it's set, and can be a billion" {
-  expect standard.limit == 0 and parse(standard_text.replace("\nlimit", "\n#")) == standard
+  expect standard.limit == 0 and parse(text_without_limit()) == standard
   expect parse(shortest + "limit 1000000000 specks").limit == 1_000_000_000
 }
 

@@ -1,29 +1,22 @@
 // Plays shifts under an instructor's limit.
 import ./habits { Habit }
-import ./lesson { Lesson, Limit }
+import ./lesson { Lesson }
 import ./palette
 import ./review { Review }
 import ./rules { Percent }
 import ./words
 import ./testing/cases { Case }
+import ./testing/lessons {
+  cleaning_at, lesson_with, one_speck_after_a_wash, slow_orders, sources_at, washer_at, weak_washer,
+}
 import ./testing/players { Marks, Player, after_shift, down, left, marks_on, practicing }
 import ./testing/pupils { obey }
 import ./testing/rounds { Errand, with_detours }
-
-fn limited(limit: Limit, text: Str = lesson.standard_text) -> Lesson {
-  lesson.parse(text.replace("limit 0 specks", "limit {limit} specks"))
-}
 
 // As in the owner's cases, she finishes each job before she reads the line again.
 fn after_practice(habits: [Habit], loaded: Lesson) -> Player {
   var player = practicing(habits, loaded)
   _ = obey(edit player, keys: 100)
-  player
-}
-
-fn after_case(case: Case, loaded: Lesson) -> Player {
-  var player = Player.new(loaded)
-  _ = player.work("\r" + case.keys())
   player
 }
 
@@ -53,10 +46,9 @@ fn alarms(edit player: Player) -> Text {
 }
 
 const care: List<Habit> = [:wash_for_dishes, :wipe_pass_cleanly]
-const weak_washer: Text = lesson.standard_text.replace("washer  100%", "washer 99%")
 
 test "care passes with a weak washer" {
-  var player = after_practice(care, limited(100, weak_washer))
+  var player = after_practice(care, lesson_with(weak_washer + ["limit 100 specks"]))
   list = player.press("")
   expect verdicts(list)[0] == "✓ clean"
   expect verdicts(list)[1..] == [10, 38, 15, 87, 4, 11, 90].map(specks => "~ {specks} specks")
@@ -67,7 +59,7 @@ test "care passes with a weak washer" {
 }
 
 test "a dish at the limit isn't affected, and one over it is" {
-  var player = after_practice(care, limited(87, weak_washer))
+  var player = after_practice(care, lesson_with(weak_washer + ["limit 87 specks"]))
   list = player.press("")
   expect dish_rows(list)[4].contains("stew") and verdicts(list)[4] == "~ 87 specks"
   expect dish_rows(list)[7].contains("soup") and verdicts(list)[7] == "✗ 90 specks"
@@ -79,7 +71,7 @@ test "a dish at the limit isn't affected, and one over it is" {
 }
 
 test "a dish that's within the limit can be followed, and calls for no habit" {
-  var player = after_case(:short, limited(203)), unlimited = Case.short.played()
+  var player = Case.short.played(lesson_with(["limit 203 specks"])), unlimited = Case.short.played()
   list = player.press("")
   expect verdicts(list) == ["✓ clean", "~ 203 specks"]
   expect list.contains("No further habit was needed.")
@@ -98,11 +90,7 @@ test "a dish that's within the limit can be followed, and calls for no habit" {
 }
 
 test "habits that bring a dish within the limit are enough" {
-  text = lesson.standard_text
-    .replace("pan      20000", "pan 15000")
-    .replace("hands   with soap    100%", "hands with soap 99%")
-    .replace("limit 0 specks", "limit 1 speck")
-  var player = after_case(:short, lesson.parse(text))
+  var player = Case.short.played(lesson_with(one_speck_after_a_wash + ["limit 1 speck"]))
   list = player.press("")
   expect verdicts(list) == ["✓ clean", "✗ 152 specks"]
   expect list.contains("Sesame was over the limit of 1 speck in 1 of 2 sesame-free dishes.")
@@ -112,7 +100,7 @@ test "habits that bring a dish within the limit are enough" {
 }
 
 test "a limit can call for fewer habits" {
-  var player = after_practice([:wash_for_storeroom], limited(300))
+  var player = after_practice([:wash_for_storeroom], lesson_with(["limit 300 specks"]))
   player.session.resize((80, 25))  // In 24 rows, this list scrolls.
   list = player.press("")
   expect verdicts(list)[0] == "~ 8 specks" and list.count("✗") == 7
@@ -126,31 +114,31 @@ test "a limit can call for fewer habits" {
     == [8, 14, 13, 62, 147, 149, 201, 277].map(specks => "~ {specks} specks")
   expect alarms(edit player).is_empty()
 
-  var strict = after_practice([:wash_for_storeroom], limited(0))
+  var strict = after_practice([:wash_for_storeroom], lesson_with(["limit 0 specks"]))
   expect strict.press("")
     .contains("With habits 1 and 3, you'd have kept 8 of 8 affected dishes clean.")
 }
 
 test "habits that leave every affected dish over the limit have only lessened the sesame" {
-  var player = after_case(:weak_washer, limited(1, weak_washer))
+  var player = Case.hasty.played(lesson_with(weak_washer + ["limit 1 speck"]))
   expect player.press("").contains("Habits would only have lessened the sesame.")
 }
 
 test "a shift with no stray sesame is still called clean" {
-  var player = after_practice(care, limited(100))
+  var player = after_practice(care, lesson_with(["limit 100 specks"]))
   expect player.press("").contains("Every sesame-free dish that went out was clean.")
 }
 
 test "a dish that gets worse is marked, but its specks raise no alarm within the limit" {
   (limit, specks, alarming) = each((0, "1 speck", "1 speck ▲ worse"), (1, "~ 1 speck", "▲ worse"))
-  var player = after_case(:two_wipes, Lesson { ..Case.two_wipes.lesson(), limit })
+  var player = Case.two_wipes.played(lesson_with(slow_orders + ["limit {limit} specks"]))
   expect dish_rows(player.press("h3"))[0].ends_with("Tomato soup 0 specks {specks} ▲ worse")
   expect alarms(edit player) == alarming
 }
 
 test "habits that would put a speck in a clean dish aren't recommended, even within the limit" {
   rest = "aaaaaa_ssssssssdddddd_aa_zzzzzz_aaaa_wwwwwwwwddddddsddddwd_saaawaaaacddczzzzzz"
-  var player = Player.new(Lesson { ..Case.two_wipes.lesson(), limit: 10 })
+  var player = Player.new(lesson_with(slow_orders + ["limit 10 specks"]))
   list = player.work("\r" + Case.two_wipes.keys() + rest.replace("_", " "))
   expect verdicts(list) == ["✓ clean", "✗ 60 specks"]
   expect list.contains("With habits 2 and 3, you'd have kept 1 of 1 dish within the limit.")
@@ -162,7 +150,7 @@ test "habits that would put a speck in a clean dish aren't recommended, even wit
 
 test "a clean dish comes first, even if that leaves another over the limit" {
   keys = "waaa_sdddsdsssddsss_wdwwwwdwwdasaaaaaaaaa_dddwwxcddddcaasssa_sssss_wwwa__ssszzzz_aa_wddddwwwwwddwddddwd_asaawaaaaaaaa_dssdddddddsssssddsd_awaaawaawawwwwdddddasssssss_aaaa_wwwwwwdwdwxaassssssss_wdwwddwdwwwdaassssasssaaaaaa_wwdwddwwdwwddw_ddsddwd_asaaaa"
-  var player = Player.new(Lesson { ..Case.two_wipes.lesson(), limit: 10 })
+  var player = Player.new(lesson_with(slow_orders + ["limit 10 specks"]))
   list = player.work("\r" + keys.replace("_", " "))
   expect list.contains("With habit 2, you'd have kept 1 of 2 dishes within the limit.")
 
@@ -172,10 +160,8 @@ test "a clean dish comes first, even if that leaves another over the limit" {
 }
 
 test "the largest limit fits on the screen, with the dishes that are over it" {
-  sources = "source pan 1000000000\nsource plate 1000000000\nsource counter 1000000000"
-  text =
-    lesson.standard_text.replace("\nsource", "\n#").replace("100%", "0%").replace("40%", "100%")
-  var player = after_shift(rounds.careless, limited(1_000_000_000, text + sources))
+  worst = sources_at(1_000_000_000) + cleaning_at(0) + ["touch pan -> plate 100%"]
+  var player = after_shift(rounds.careless, lesson_with(worst + ["limit 1000000000 specks"]))
   list = player.press("")
   expect list.words()
     .list()
@@ -192,10 +178,8 @@ test "on any shift, the limit changes each dish's mark and the counts, but never
   is_just_under: Bool,
 ) {
   set_time_limit(120s)
-  text = lesson.standard_text
-    .replace("washer  100%", "washer {washer else 100}%")
-    .replace("10 minutes", "5 minutes")
-  (round, unlimited) = (with_detours(detours), lesson.parse(text))
+  changes = washer_at(washer else 100) + ["shift 5 minutes"]
+  (round, unlimited) = (with_detours(detours), lesson_with(changes))
   amounts = Review.new(unlimited.rules, rounds.work(round, unlimited.service)).outcomes
     .filter(outcome => outcome.serving.order.recipe is not :sesame)
     .map(outcome => outcome.amount)
@@ -203,7 +187,7 @@ test "on any shift, the limit changes each dish's mark and the counts, but never
   // The limit is at one of the dishes, or one speck under it.
   choices = [1] + amounts.filter(amount => amount > 1)
   limit = max(choices[dish % choices.size] - if is_just_under { 1 } else { 0 }, 1)
-  var player = after_shift(round, limited(limit, text))
+  var player = after_shift(round, lesson_with(changes + ["limit {limit} specks"]))
   list = player.press("")
   expect verdicts(list) == amounts.map(amount => match amount {
     0 => "✓ clean"

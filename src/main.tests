@@ -2,6 +2,7 @@
 import sockets { FakeSignals }
 import system { FakeDisk, FakeEnv, FakeLog, FakeStdin, FakeStdout }
 import unix { FakeTerminal }
+import ./testing/lessons { text_with, text_without_limit }
 
 with Env = FakeEnv.new(),
   Fs, Disk = FakeDisk.new(),
@@ -52,7 +53,7 @@ test "printed rules can be edited and loaded" {
 
 test "the loaded rules decide where the sesame goes" {
   run_as_written()
-  io.save("mine.rules", lesson.standard_text.replace("20000", "76543"))
+  io.save("mine.rules", text_with(["source pan 76543"]))
   Env.arguments = ["--rules", "mine.rules"]
   Stdin.after(1s, "\rfy")
   Stdin.after(2s, "v")
@@ -95,7 +96,7 @@ test "a bad or repeated limit is refused, with its line" {
     "\nlimit",
     "limit 5 specks\nlimit 5 specks",
   )
-  io.save("mine.rules", lines + "\n" + lesson.standard_text.replace("\nlimit", "\n#"))
+  io.save("mine.rules", lines + "\n" + text_without_limit())
   Env.arguments = ["--rules", "mine.rules"]
   expect main() == 2 and Log.lines[0].starts_with("hands: line 2 of the rules: ")
 }

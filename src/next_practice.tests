@@ -5,6 +5,7 @@ import ./review { Review }
 import ./trials { Trial, recommend }
 import ./words
 import ./testing/cases { Case }
+import ./testing/lessons { lesson_with, slow_orders, weak_washer }
 import ./testing/players { Marks, Player, marks_on, practicing }
 import ./testing/pupils { obey }
 
@@ -69,7 +70,7 @@ test "the longest title can be read in full beside both marks" {
 }
 
 test "a practiced habit stays ticked even if its replay does harm, and that's marked" {
-  var player = practicing([:wipe_pass_cleanly], Case.two_wipes.lesson())
+  var player = practicing([:wipe_pass_cleanly], lesson_with(slow_orders))
   _ = player.work(Case.two_wipes.keys())
   screen = player.press("h")
   expect marks_on(screen) == Marks { ticked: [3], practiced: [3] }
@@ -77,7 +78,7 @@ test "a practiced habit stays ticked even if its replay does harm, and that's ma
 }
 
 test "practiced habits stay ticked when the washer is to blame" {
-  var player = practicing([:wash_for_dishes, :wipe_pass_cleanly], Case.weak_washer.lesson())
+  var player = practicing([:wash_for_dishes, :wipe_pass_cleanly], lesson_with(weak_washer))
   _ = obey(edit player)
   expect player.press("").contains("Now: 7 of 8 affected")
   expect marks_on(player.press("h")) == Marks { ticked: [1, 3], practiced: [1, 3] }
@@ -124,7 +125,7 @@ test "over any run of shifts, a practiced habit is dropped only if she unticks i
   _ = player.press("\r")
   for round in rounds.first_items(4) {
     _ = player.work(round.work.keys())
-    review = Review.new(lesson.standard.rules, round.work.shift_under(lesson.standard))
+    review = Review.new(lesson.standard.rules, round.work.shift())
     recommended = recommend(review).habits
     var ticked = Habit.all.filter(habit => practiced.has(habit) or recommended.has(habit))
     opened = player.press("h")

@@ -1,9 +1,10 @@
 // What a rewind says when it has no fix to show.
 import ./habits { Habit }
-import ./lesson { Lesson, Limit }
+import ./lesson { Limit }
 import ./rules { Percent }
 import ./words
 import ./testing/cases { Case }
+import ./testing/lessons { lesson_with, soap_at, washer_at, weak_washer }
 import ./testing/players { Player, after_shift, down, key_for, marks_on, practicing }
 import ./testing/rounds { Errand, careless, with_detours }
 
@@ -17,7 +18,7 @@ fn lines_below(screen: Str) -> List<Text> {
 
 // The short shift with a weak washer, on the list with the risotto chosen.
 fn at_the_risotto(limit: Limit) -> Player {
-  var player = Player.new(Lesson { ..Case.weak_washer.lesson(), limit })
+  var player = Player.new(lesson_with(weak_washer + ["limit {limit} specks"]))
   _ = player.work("\r" + Case.short.keys())
   _ = player.press(down.repeat(2))
   player
@@ -43,10 +44,7 @@ test "if no habit is recommended, the rewind names none" {
 }
 
 test "a habit's one speck is worded as one, and so is the limit's" {
-  text = lesson.standard_text
-    .replace("pan      20000", "pan 15000")
-    .replace("washer  100%", "washer 99%")
-  var player = Player.new(Lesson { ..lesson.parse(text), limit: 1 })
+  var player = Player.new(lesson_with(weak_washer + ["source pan 15000", "limit 1 speck"]))
   expect player.work("\r" + Case.short.keys()).contains("✗ 154 specks")
   expect lines_below(player.press("\r"))[1..] == [
     "With habit 1, this dish would have had 1 speck, in place of 154.",
@@ -55,10 +53,8 @@ test "a habit's one speck is worded as one, and so is the limit's" {
 }
 
 test "with the most sesame, all three lines can still be read on the smallest screen" {
-  text = lesson.standard_text
-    .replace("pan      20000", "pan 1000000000")
-    .replace("washer  100%", "washer 99%")
-  var player = after_shift(careless, Lesson { ..lesson.parse(text), limit: 10_000_000 })
+  loaded = lesson_with(weak_washer + ["source pan 1000000000", "limit 10000000 specks"])
+  var player = after_shift(careless, loaded)
   screen = player.press("\r")
   expect lines_below(screen) == [
     no_fix,
@@ -105,15 +101,13 @@ test "on any shift, a rewind has a fix, or else all that the habits screen shows
   has_most_sesame: Bool,
 ) {
   set_time_limit(120s)
-  var text = lesson.standard_text
-    .replace("washer  100%", "washer {washer else 99}%")
-    .replace("soap    100%", "soap {soap else 100}%")
-    .replace("10 minutes", "5 minutes")
+  limit: Limit = 10.pow(limit_digits % 10) - 1
+  var changes = washer_at(washer else 99) + soap_at(soap else 100)
+  changes += ["shift 5 minutes", "limit {limit} specks"]
 
   // This makes the lines too long for one row.
-  if has_most_sesame { text = text.replace("pan      20000", "pan 1000000000") }
-  limit: Limit = 10.pow(limit_digits % 10) - 1
-  loaded = Lesson { ..lesson.parse(text), limit }
+  if has_most_sesame { changes.push("source pan 1000000000") }
+  loaded = lesson_with(changes)
 
   // After a practice, the habits screen starts with more than the recommended habits ticked.
   practiced = Habit.all.filter(habit => ticks[Int(habit)])

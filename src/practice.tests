@@ -1,6 +1,7 @@
 // Plays practice shifts by their keys.
 import ./habits { Habit, count_misses }
 import ./testing/cases { Case }
+import ./testing/lessons { lesson_with, no_sesame }
 import ./testing/players { Player }
 import ./testing/pupils { obey }
 
@@ -44,7 +45,7 @@ test "practice that's ignored is the same shift, and the next one has no reminde
 }
 
 test "a practice shift looks the same with sesame as without" {
-  var with_sesame = Case.hasty.played(), without = Case.no_sesame.played()
+  var with_sesame = Case.hasty.played(), without = Case.hasty.played(lesson_with(no_sesame))
   expect with_sesame.press("h2py") == without.press("h123py")
   for key in Case.hasty.keys().chars {
     if with_sesame.press("{key}").contains("THE SHIFT IS OVER") { break }
@@ -54,7 +55,7 @@ test "a practice shift looks the same with sesame as without" {
 }
 
 test "p asks first, and only on the habits screen with a habit ticked" {
-  var player = Case.no_sesame.played()
+  var player = Case.hasty.played(lesson_with(no_sesame))
   expect player.press("") == player.press("p")
   expect player.press("h") == player.press("p")
   ticked = player.press("4")

@@ -6,6 +6,7 @@ import ./review { Review }
 import ./sesame
 import ./words
 import ./testing/cases { Case }
+import ./testing/lessons { lesson_with, no_sesame }
 import ./testing/players { after_shift, down, left, right }
 import ./testing/rounds { careless, nearly_careful, work }
 
@@ -56,8 +57,7 @@ test "the rewind tells each contact of each route, with its time and its specks"
 
 test "at a contact, the rewind shows the kitchen just after it" {
   // Her hands give all that they have to the first thing that they touch.
-  text = lesson.standard_text.replace("hands   -> plate    10%", "hands -> plate 100%")
-  var player = after_shift(nearly_careful, lesson.parse(text))
+  var player = after_shift(nearly_careful, lesson_with(["touch hands -> plate 100%"]))
   expect player.press("\r{left}").contains("(100%) passed from your hands to plate 1.")
   expect [1, 10, 100, 1000].all(specks => not player.text_in(palette.heat(specks)).contains("@"))
 }
@@ -140,7 +140,7 @@ test "the film of habits counts the specks of the shift with just the ticked one
 }
 
 test "with no habit ticked, there's no film" {
-  var player = Case.no_sesame.played()
+  var player = Case.hasty.played(lesson_with(no_sesame))
   expect player.press("h") == player.press("\r")
   expect player.press("2\r").contains("WITH HABIT 2")
 }
@@ -159,7 +159,7 @@ test "the key for later goes back to the dish as it's served, and no further" {
 
 test "the rewind's clock only runs back, unless she asks for later" (choices: List<u8>) {
   set_time_limit(120s)
-  short = lesson.parse(lesson.standard_text.replace("10 minutes", "4 minutes"))
+  short = lesson_with(["shift 4 minutes"])
   var player = after_shift(each(careless, nearly_careful), short)
   var before = clock_on(player.press("\r"))
   for choice in choices.first_items(8) {

@@ -2,10 +2,11 @@ import ./floor
 import ./kitchen { Kitchen }
 import ./lesson
 import ./things { Tray }
+import ./testing/lessons { lesson_with, no_sesame, soap_at }
 import ./testing/rounds { Errand, careful, careless, nearly_careful, with_detours, work }
 
-fn findings_for(round: [Errand], rules_text: Str = lesson.standard_text) -> List<Findings> {
-  review = Review.new(lesson.parse(rules_text).rules, work(round))
+fn findings_for(round: [Errand], changes: [Text] = []) -> List<Findings> {
+  review = Review.new(lesson_with(changes).rules, work(round))
   review.outcomes
     .filter(outcome => outcome.has_stray_sesame())
     .map(outcome => review.investigate(outcome.serving))
@@ -19,9 +20,8 @@ test "washing after she starts the washer leaves sesame waiting on its handle" {
 }
 
 test "the instructor's rules decide what's affected, and what would have helped" {
-  expect findings_for(careless, lesson.standard_text.replace("\nsource", "\n#")).is_empty()
-  found =
-    findings_for(nearly_careful, lesson.standard_text.replace("with soap    100%", "with soap 0%"))
+  expect findings_for(careless, no_sesame).is_empty()
+  found = findings_for(nearly_careful, soap_at(0))
   expect not found.is_empty() and found.all(findings => findings.suggestions.is_empty())
 }
 

@@ -1,12 +1,16 @@
 import ./testing/cases { Case }
+import ./testing/lessons { lesson_with, no_sesame, slow_orders, weak_washer }
 
-fn review_of(case: Case) -> Review { Review.new(case.lesson().rules, case.shift()) }
+fn review_of(case: Case, changes: [Text] = []) -> Review {
+  loaded = lesson_with(changes)
+  Review.new(loaded.rules, case.shift(loaded), loaded.limit)
+}
 
 fn numbered(numbers: [Int]) -> List<Habit> { numbers.map(number => Habit.all[number - 1]) }
 
 // The specks in each sesame-free dish.
-fn stray_specks(case: Case, numbers: [Int]) -> List<Size> {
-  Trial.new(review_of(case), numbered(numbers)).outcomes
+fn stray_specks(case: Case, numbers: [Int], changes: [Text] = []) -> List<Size> {
+  Trial.new(review_of(case, changes), numbered(numbers)).outcomes
     .filter(outcome => outcome.serving.order.recipe is not :sesame)
     .map(outcome => outcome.amount)
 }
@@ -23,7 +27,7 @@ test "the hasty shift has the owner's specks with each set of habits" {
 }
 
 test "habits can't make up for a weak washer" {
-  expect stray_specks(:weak_washer, [1, 3]) == [0, 2, 5, 52, 12, 11, 11]
+  expect stray_specks(:hasty, [1, 3], weak_washer) == [0, 2, 5, 52, 12, 11, 11]
 }
 
 test "one wash covers two trips to CLEAN" {
@@ -36,21 +40,22 @@ test "sesame on the storeroom door gets past a wash for CLEAN" {
 }
 
 test "fetching a cloth through a soiled door does harm" {
-  expect stray_specks(:two_wipes, []) == [0] and stray_specks(:two_wipes, [3]) == [1]
-  expect stray_specks(:two_wipes, [2, 3]) == [0]
+  expect stray_specks(:two_wipes, [], slow_orders) == [0]
+  expect stray_specks(:two_wipes, [3], slow_orders) == [1]
+  expect stray_specks(:two_wipes, [2, 3], slow_orders) == [0]
 }
 
 test "each of the owner's shifts gets her recommendation" {
   expect recommend(review_of(:hasty)).habits == numbered([1, 3])
-  expect recommend(review_of(:weak_washer)).habits == numbered([1, 3])
-  expect recommend(review_of(:no_sesame)).habits.is_empty()
+  expect recommend(review_of(:hasty, weak_washer)).habits == numbered([1, 3])
+  expect recommend(review_of(:hasty, no_sesame)).habits.is_empty()
   expect recommend(review_of(:short)).habits == numbered([1])
   expect recommend(review_of(:door)).habits == numbered([2])
-  expect recommend(review_of(:two_wipes)).habits.is_empty()
+  expect recommend(review_of(:two_wipes, slow_orders)).habits.is_empty()
 }
 
 test "a set that affects a clean dish is ruled out" {
-  harmed = review_of(:two_wipes)
+  harmed = review_of(:two_wipes, slow_orders)
   expect not Trial.new(harmed, numbered([3])).is_harmless(harmed)
   expect Trial.new(harmed, numbered([2, 3])).is_harmless(harmed)
 }

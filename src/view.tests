@@ -1,4 +1,5 @@
 import ./rules { Percent, Rules }
+import ./testing/lessons { cleaning_at, lesson_with, no_sesame, soap_at }
 import ./testing/players { Player, after_shift, down, key_for, left, right }
 import ./testing/rounds { Errand, careful, careless, nearly_careful }
 
@@ -60,7 +61,7 @@ test "the shift waits while the terminal is too small" {
 
 test "until it's over, a shift looks the same with sesame as without" {
   var with_sesame = Player.new()
-  var without = Player.new(lesson.parse(lesson.standard_text.replace("\nsource", "\n#")))
+  var without = Player.new(lesson_with(no_sesame))
   var key = "\r"
   for command in rounds.commands_to_repeat(careless) {
     expect with_sesame.press(key) == without.press(key)
@@ -214,8 +215,7 @@ test "fixes that only work together are listed together" {
 }
 
 test "if the rules let nothing work, no fix is shown" {
-  loaded = lesson.parse(lesson.standard_text.replace("with soap    100%", "with soap 0%"))
-  var player = after_shift(careless, loaded)
+  var player = after_shift(careless, lesson_with(soap_at(0)))
   screen = player.press("\r\r")
   expect screen.contains("No fix was found") and not screen.contains("✂")
 }
@@ -226,8 +226,8 @@ test "no keys break the review, whatever the shift and the soap" (
   choices: List<u8>,
 ) {
   set_time_limit(120s)
-  text = lesson.standard_text.replace("100%", "{soap}%").replace("10 minutes", "3 minutes")
-  var player = after_shift(rounds.with_detours(detours), lesson.parse(text))
+  loaded = lesson_with(cleaning_at(soap) + ["shift 3 minutes"])
+  var player = after_shift(rounds.with_detours(detours), loaded)
   keys = ["\r", "\r", "\x1b", left, left, right, down, " ", "r", "v"]
   for choice in choices {
     _ = player.press(keys[choice % keys.size])

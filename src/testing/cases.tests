@@ -4,7 +4,11 @@ import ../lesson { Lesson }
 import ../shift { Shift }
 import ./players { Player, key_for }
 
-pub type Case = hasty | weak_washer | no_sesame | short | door | two_wipes
+pub type Case =
+  | hasty      // She works the whole shift, and never washes.
+  | short      // She makes two trips to CLEAN, unwashed.
+  | door       // She soils the storeroom door, washes, and later pulls it again with clean pans.
+  | two_wipes  // She soils that door, washes, and wipes the pass twice. It goes with slow orders.
 
 const hasty_lines: List<Text> = [
   "ss_wwwaaa_ssssssssdddddd_aa_wwwwwwwwaaaa_ssssssssdddddd_aa_aaaa_wwwwwwwddddddddddwd_",
@@ -17,25 +21,13 @@ const hasty_lines: List<Text> = [
 
 pub fn Case.keys(self) -> Text {
   written: Text = match self {
-    :hasty | :weak_washer | :no_sesame => hasty_lines.join("")
+    :hasty => hasty_lines.join("")
     :short => "waaa_ssssssssdddddd_wwwaawwwwwaaaa_ssssssssdddddd_aa_zzzzzz_aaaa_wwwwwwwddddddddddwd_saaasssssssaaaaaaaa_wwwwwwwddddddddddwd_zzzz"
     :door => "waaa_ssssssssdddddd_aa_wwwwwwwdddddddd_zzzzaaaasssssssaaaa_wwwaaaawwa_sssss_wwwwwwwdddddddddddwd_zzzzz"
     :two_wipes => "waaa_ssssssssdddddd_wwwdwwwwddddd_aaaasaaaaaaaaa_wwdddddddcczzzzzzzzzz"
   }
 
   written.replace("_", " ")
-}
-
-pub fn Case.lesson(self) -> Lesson {
-  text = lesson.standard_text
-  edited: Text = match self {
-    :weak_washer => text.replace("with washer  100%", "with washer 99%")
-    :no_sesame => text.replace("\nsource", "\n#")
-    :two_wipes => text.replace("every 50 seconds", "every 90 seconds")
-    :hasty | :short | :door => text
-  }
-
-  lesson.parse(edited) catch e { panic("{e.message}") }
 }
 
 const commands: List<Command> = [
@@ -49,9 +41,7 @@ const commands: List<Command> = [
   :wait,
 ]
 
-pub fn Case.shift(self) -> Shift { @shift_under(@lesson()) }
-
-pub fn Case.shift_under(self, loaded: Lesson) -> Shift {
+pub fn Case.shift(self, loaded: Lesson = lesson.standard) -> Shift {
   var worked = Shift.new(loaded.service)
   for key in @keys().chars {
     if worked.is_over() { break }
@@ -62,8 +52,8 @@ pub fn Case.shift_under(self, loaded: Lesson) -> Shift {
   worked
 }
 
-pub fn Case.played(self) -> Player {
-  var player = Player.new(@lesson())
+pub fn Case.played(self, loaded: Lesson = lesson.standard) -> Player {
+  var player = Player.new(loaded)
   _ = player.work("\r" + @keys())
   player
 }
