@@ -8,7 +8,7 @@ import ./lesson
 import ./sesame { Effect }
 import ./shift { Scene, Serving, Shift }
 import ./words
-import ./testing/players { after_shift, down }
+import ./testing/players { after_round, down }
 import ./testing/rounds { Errand, careless, nearly_careful, way_until, with_detours, work }
 
 // What a helper would take the words to mean.
@@ -120,14 +120,13 @@ fn specks_after(worked: Shift, serving: Serving, rows: [Row], place: fn(Row) -> 
 // Returns all the advice that was given.
 fn follow_all_advice(round: [Errand], plates: Size) -> List<Row> {
   worked = work(round)
-  var player = after_shift(round), followed = List<Row>()
-  player.session.resize((120, 70))  // So that no row is wrapped, or scrolled out of sight.
-  _ = player.press("\x1b[H")
+  var player = after_round(round), followed = List<Row>()
+  player.enlarge()
   were_clean = worked.servings.filter(serving => specks_after(worked, serving, [], _ => 0) == 0)
-  for serving in worked.servings.first_items(plates) {
+  for dish, serving in worked.servings.first_items(plates) {
     is_affected =
       serving.order.recipe is not :sesame and specks_after(worked, serving, [], _ => 0) > 0
-    suggestions = read_suggestions(player.press("\r"))
+    suggestions = read_suggestions(player.open_rewind(dish))
     expect suggestions.is_empty() != is_affected
     for number, rows in suggestions {
       expect specks_after(worked, serving, rows, row => row.earliest(worked)) == 0
@@ -146,7 +145,6 @@ fn follow_all_advice(round: [Errand], plates: Size) -> List<Row> {
     }
 
     if is_affected { _ = player.press("\x1b") }
-    _ = player.press(down)
   }
 
   followed
@@ -172,10 +170,10 @@ fn Row.carry_out(self, edit worked: Shift) {
 // For each suggestion about this dish, she works the shift again with the same keys, and breaks off
 // to do as it says. Returns the specks that the dish then has.
 fn specks_on_second_tries(round: [Errand], dish: Size) -> List<Size> {
-  var player = after_shift(round), amounts = List<Size>()
-  player.session.resize((120, 70))
+  var player = after_round(round), amounts = List<Size>()
+  player.enlarge()
   scenes = work(round).scenes
-  for rows in read_suggestions(player.press("\x1b[H" + down.repeat(dish) + "\r")) {
+  for rows in read_suggestions(player.open_rewind(dish)) {
     var again = Shift.new(lesson.standard.service)
     for index, command in rounds.commands_to_repeat(round) {
       if again.servings.size > dish { break }
@@ -212,14 +210,14 @@ test "doing what the screen says works wherever she is when the cook serves" {
 }
 
 test "a counter has to be scrubbed before the cook uses it, and not before her next chore" {
-  var player = after_shift(careless)
+  var player = after_round(careless)
   expect player.press("\r")
     .contains("1. 11:01:09 scrub the pass counter before the cook served plate 6")
 }
 
 test "on the smallest screen, she can scroll to each change of a long suggestion" {
-  var player = after_shift(careless)
-  var seen = player.press(down.repeat(4) + "\r")
+  var player = after_round(careless)
+  var seen = player.open_rewind(5)
   for _ in 0..8 { seen += player.press(down) }
   for row in [
     "2. 11:01:06 wash your hands",

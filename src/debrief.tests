@@ -4,7 +4,7 @@ import ./testing/cases { Case }
 import ./testing/lessons {
   lesson_with, no_sesame, one_speck_after_a_wash, slow_orders, washer_at, weak_washer,
 }
-import ./testing/players { Marks, Player, after_shift, key_for, marks_on, practicing }
+import ./testing/players { Marks, after_round, marks_on, practicing }
 import ./testing/pupils { obey }
 import ./testing/rounds { Errand, careful, careless, with_detours }
 
@@ -20,8 +20,8 @@ test "the list says how many affected dishes habits would have kept clean" {
 }
 
 test "a dish that habits would only have lessened isn't counted as kept clean" {
-  var player = Player.new(lesson_with(["clean plate with washer 99%"]))
-  expect player.press("\r" + Case.hasty.keys()).contains("you'd have kept 1 of 6 affected dishes")
+  var player = Case.hasty.played(lesson_with(["clean plate with washer 99%"]))
+  expect player.press("").contains("you'd have kept 1 of 6 affected dishes")
 
   // The soup was clean anyway.
   expect player.press("h").lines().count(line => line.ends_with(" 0 specks")) == 2
@@ -45,7 +45,7 @@ test "the list says when no further habit was needed, or would have helped" {
     orders every 50 seconds
     order allergy Soup
     """
-  var player = after_shift(careless, lesson.parse(rules))
+  var player = after_round(careless, lesson.parse(rules))
   expect player.press("").contains("Further habits wouldn't have helped.")
 }
 
@@ -56,7 +56,7 @@ test "a clean practice is put down to its habits, and care in the next shift isn
   _ = obey(edit player)
   expect player.press("").contains("You practiced habits 1 and 3, and no dish was affected.")
 
-  list = player.work("ny" + careful_keys.replace("_", " "))
+  list = player.work("ny" + careful_keys)
   clean = list.lines().filter(line => line.contains("✓ clean"))
   expect clean.size == 3 and not list.contains("✗")
   for i, dish in ["soup", "risotto", "omelette"] { expect clean[i].contains(dish) }
@@ -77,9 +77,8 @@ test "a weak washer doesn't make the habits that she practiced sound useless" {
 }
 
 test "a dish that habits would leave with one speck isn't kept clean" {
-  var player = Player.new(lesson_with(one_speck_after_a_wash))
-  expect player.work("\r" + Case.short.keys())
-    .contains("Habits would only have lessened the sesame.")
+  var player = Case.short.played(lesson_with(one_speck_after_a_wash))
+  expect player.press("").contains("Habits would only have lessened the sesame.")
   screen = player.press("h")
   expect marks_on(screen) == Marks { ticked: [1], recommended: [1] }
   expect screen.words().list().join(" ").contains("Pea risotto allergic 152 specks 1 speck ")
@@ -93,10 +92,9 @@ test "after any shift, the line speaks only of what she practiced, or of what sh
   set_time_limit(120s)
   loaded = lesson_with(washer_at(washer else 100) + ["shift 5 minutes"])
   practiced = Habit.all.filter(habit => ticks is some(chosen) and chosen[Int(habit)])
-  var player = if practiced.is_empty() { Player.new(loaded) } else { practicing(practiced, loaded) }
   round = if detours is some(errands) { with_detours(errands) } else { copy careful }
-  keys = rounds.commands_to_repeat(round, loaded.service).map(command => key_for(command))
-  list = player.work("\r" + keys.join(""))
+  var player = after_round(round, loaded, practiced)
+  list = player.press("")
 
   line = list.lines()[21].trim()
   if not list.contains("✗") {

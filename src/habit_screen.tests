@@ -2,7 +2,7 @@ import ./habits { all_sets }
 import ./lesson
 import ./testing/cases { Case }
 import ./testing/lessons { lesson_with, no_sesame, slow_orders, weak_washer }
-import ./testing/players { after_shift, down }
+import ./testing/players { after_round, down, keys_to_toggle }
 import ./testing/rounds { careless }
 
 fn rows_of(screen: Str) -> List<Text> { screen.lines().map(line => line.words().list().join(" ")) }
@@ -29,7 +29,7 @@ test "the specks that are shown are those of the habits that are ticked" {
   var player = Case.hasty.played(loaded)
 
   // Both shifts start with 1 and 3 ticked.
-  screen = player.press("h13" + habits.reversed().map(habit => "{habit.number}").join(""))
+  screen = player.press("h13" + keys_to_toggle(habits.reversed()))
   for habit in Habit.all {
     row = rows_of(screen)[2 + habit.number]
     expect row.contains("[x]") == habits.has(habit)
@@ -66,7 +66,7 @@ test "a dish that gets worse is marked" {
 
 test "a long list scrolls, and the habits and the keys stay in sight" {
   loaded = lesson_with(["shift 40 minutes", "source pan 200000000", "source plate 100000000"])
-  var player = after_shift(careless, loaded)
+  var player = after_round(careless, loaded)
   first = dish_rows(player.press("h"))
   screen = player.press(down.repeat(40))
   expect dish_rows(screen).size == first.size and dish_rows(screen)[0] > first[first.size - 1]

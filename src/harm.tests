@@ -1,17 +1,6 @@
 // A fix for one dish mustn't harm another. In the keys, `_` is Space.
 import ./testing/lessons { lesson_with }
-import ./testing/players { Player, down }
-
-fn after_keys(keys: Str, changes: [Text] = []) -> Player {
-  var player = Player.new(lesson_with(changes))
-  player.session.resize((120, 70))  // So that no row is wrapped, or scrolled out of sight.
-  _ = player.work("\r" + keys.replace("_", " "))
-  player
-}
-
-fn rewind_of(edit player: Player, row: Size) -> Text {
-  player.press("\x1b[H" + down.repeat(row) + "\r")
-}
+import ./testing/players { after_keys }
 
 // The rows of the suggestions, without their landmarks.
 fn advice_on(screen: Str) -> List<Text> {
@@ -28,7 +17,8 @@ const omelette_last = "ssd_wwwaaaa_sssssssddddddddddsd_waaas_aaaa_wwwwwwaaaaa_dd
 
 test "a fix that would put sesame in a later dish isn't suggested" {
   var player = after_keys(soup_first)
-  screen = rewind_of(edit player, 1)
+  player.enlarge()
+  screen = player.open_rewind(1)
   expect screen.contains("38 specks in Tomato soup")
   expect advice_on(screen) == [
     "1. 11:01:07 scrub the pass counter",
@@ -39,8 +29,9 @@ test "a fix that would put sesame in a later dish isn't suggested" {
 }
 
 test "a fix that would put sesame in an earlier dish isn't suggested, even within the limit" {
-  var player = after_keys(omelette_last, ["limit {each(0, 100)} specks"])
-  screen = rewind_of(edit player, 3)
+  var player = after_keys(omelette_last, lesson_with(["limit {each(0, 100)} specks"]))
+  player.enlarge()
+  screen = player.open_rewind(3)
   expect screen.contains("38 specks in Herb omelette")
   expect advice_on(screen) == [
     "1. 11:04:05 scrub the pass counter",
@@ -51,11 +42,13 @@ test "a fix that would put sesame in an earlier dish isn't suggested, even withi
 
 test "a fix may add a speck to a dish that had one, unless that takes it over the limit" {
   (limit, is_suggested) = each((0, true), (1, false), (2, true))
-  var player = after_keys(omelette_last, ["clean hands with soap 99%", "limit {limit} specks"])
+  loaded = lesson_with(["clean hands with soap 99%", "limit {limit} specks"])
+  var player = after_keys(omelette_last, loaded)
+  player.enlarge()
   expect player.press("")
     .lines()
     .any(line => line.contains("risotto") and line.contains(" 1 speck"))
-  advice = advice_on(rewind_of(edit player, 3))
+  advice = advice_on(player.open_rewind(3))
   expect advice.has("2. 11:01:46 change your cloth") == is_suggested
   expect advice.size == if is_suggested { 4 } else { 3 }
 }

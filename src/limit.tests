@@ -9,7 +9,9 @@ import ./testing/cases { Case }
 import ./testing/lessons {
   cleaning_at, lesson_with, one_speck_after_a_wash, slow_orders, sources_at, washer_at, weak_washer,
 }
-import ./testing/players { Marks, Player, after_shift, down, left, marks_on, practicing }
+import ./testing/players {
+  Marks, Player, after_keys, after_round, down, left, marks_on, practicing,
+}
 import ./testing/pupils { obey }
 import ./testing/rounds { Errand, with_detours }
 
@@ -138,8 +140,9 @@ test "a dish that gets worse is marked, but its specks raise no alarm within the
 
 test "habits that would put a speck in a clean dish aren't recommended, even within the limit" {
   rest = "aaaaaa_ssssssssdddddd_aa_zzzzzz_aaaa_wwwwwwwwddddddsddddwd_saaawaaaacddczzzzzz"
-  var player = Player.new(lesson_with(slow_orders + ["limit 10 specks"]))
-  list = player.work("\r" + Case.two_wipes.keys() + rest.replace("_", " "))
+  var player =
+    after_keys(Case.two_wipes.keys() + rest, lesson_with(slow_orders + ["limit 10 specks"]))
+  list = player.press("")
   expect verdicts(list) == ["✓ clean", "✗ 60 specks"]
   expect list.contains("With habits 2 and 3, you'd have kept 1 of 1 dish within the limit.")
 
@@ -150,8 +153,8 @@ test "habits that would put a speck in a clean dish aren't recommended, even wit
 
 test "a clean dish comes first, even if that leaves another over the limit" {
   keys = "waaa_sdddsdsssddsss_wdwwwwdwwdasaaaaaaaaa_dddwwxcddddcaasssa_sssss_wwwa__ssszzzz_aa_wddddwwwwwddwddddwd_asaawaaaaaaaa_dssdddddddsssssddsd_awaaawaawawwwwdddddasssssss_aaaa_wwwwwwdwdwxaassssssss_wdwwddwdwwwdaassssasssaaaaaa_wwdwddwwdwwddw_ddsddwd_asaaaa"
-  var player = Player.new(lesson_with(slow_orders + ["limit 10 specks"]))
-  list = player.work("\r" + keys.replace("_", " "))
+  var player = after_keys(keys, lesson_with(slow_orders + ["limit 10 specks"]))
+  list = player.press("")
   expect list.contains("With habit 2, you'd have kept 1 of 2 dishes within the limit.")
 
   rows = dish_rows(player.press("h123"))
@@ -161,7 +164,7 @@ test "a clean dish comes first, even if that leaves another over the limit" {
 
 test "the largest limit fits on the screen, with the dishes that are over it" {
   worst = sources_at(1_000_000_000) + cleaning_at(0) + ["touch pan -> plate 100%"]
-  var player = after_shift(rounds.careless, lesson_with(worst + ["limit 1000000000 specks"]))
+  var player = after_round(rounds.careless, lesson_with(worst + ["limit 1000000000 specks"]))
   list = player.press("")
   expect list.words()
     .list()
@@ -187,7 +190,7 @@ test "on any shift, the limit changes each dish's mark and the counts, but never
   // The limit is at one of the dishes, or one speck under it.
   choices = [1] + amounts.filter(amount => amount > 1)
   limit = max(choices[dish % choices.size] - if is_just_under { 1 } else { 0 }, 1)
-  var player = after_shift(round, lesson_with(changes + ["limit {limit} specks"]))
+  var player = after_round(round, lesson_with(changes + ["limit {limit} specks"]))
   list = player.press("")
   expect verdicts(list) == amounts.map(amount => match amount {
     0 => "✓ clean"

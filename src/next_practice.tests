@@ -6,7 +6,7 @@ import ./trials { Trial, recommend }
 import ./words
 import ./testing/cases { Case }
 import ./testing/lessons { lesson_with, slow_orders, weak_washer }
-import ./testing/players { Marks, Player, marks_on, practicing }
+import ./testing/players { Marks, Player, keys_to_toggle, marks_on, practicing }
 import ./testing/pupils { obey }
 
 // Takes the short shift's advice, which is habit 1 alone, and follows that practice to its end.
@@ -131,7 +131,7 @@ test "over any run of shifts, a practiced habit is dropped only if she unticks i
     opened = player.press("h")
     check_screen(opened, review, ticked, practiced)
 
-    keys = round.toggles.map(habit => "{habit.number}").join("")
+    keys = keys_to_toggle(round.toggles)
     _ = player.press(keys + "\x1b")
     expect player.press("h") == opened
     ticked = Habit.all.filter(

@@ -5,7 +5,7 @@ import ./rules { Percent }
 import ./words
 import ./testing/cases { Case }
 import ./testing/lessons { lesson_with, soap_at, washer_at, weak_washer }
-import ./testing/players { Player, after_shift, down, key_for, marks_on, practicing }
+import ./testing/players { Player, after_round, marks_on }
 import ./testing/rounds { Errand, careless, with_detours }
 
 const no_fix: Text = "No fix was found that removes every speck."
@@ -16,36 +16,30 @@ fn lines_below(screen: Str) -> List<Text> {
   screen.lines()[19..23].filter(line => not line.is_blank()).map(line => "{line.trim()}")
 }
 
-// The short shift with a weak washer, on the list with the risotto chosen.
-fn at_the_risotto(limit: Limit) -> Player {
-  var player = Player.new(lesson_with(weak_washer + ["limit {limit} specks"]))
-  _ = player.work("\r" + Case.short.keys())
-  _ = player.press(down.repeat(2))
-  player
-}
+const risotto = 2  // This is its row in the short shift's list.
 
 test "with no fix, the rewind says that a habit would have kept the dish within the limit" {
   limit = each(100, 2)
-  var player = at_the_risotto(limit)
-  screen = player.press("\r")
+  var player = Case.short.played(lesson_with(weak_washer + ["limit {limit} specks"]))
+  screen = player.open_rewind(risotto)
   expect lines_below(screen) == [no_fix, with_habit, "That's within the limit of {limit} specks."]
   expect not screen.contains("✂") and player.press("\r") == screen
 }
 
 test "a dish that would still be affected isn't said to be within the limit" {
-  var player = at_the_risotto(each(1, 0))
-  expect lines_below(player.press("\r")) == [no_fix, with_habit]
+  var player = Case.short.played(lesson_with(weak_washer + ["limit {each(1, 0)} specks"]))
+  expect lines_below(player.open_rewind(risotto)) == [no_fix, with_habit]
 }
 
 test "if no habit is recommended, the rewind names none" {
-  var player = at_the_risotto(205)
+  var player = Case.short.played(lesson_with(weak_washer + ["limit 205 specks"]))
   expect player.press("").contains("~ 205 specks")
-  expect lines_below(player.press("\r")) == [no_fix]
+  expect lines_below(player.open_rewind(risotto)) == [no_fix]
 }
 
 test "a habit's one speck is worded as one, and so is the limit's" {
-  var player = Player.new(lesson_with(weak_washer + ["source pan 15000", "limit 1 speck"]))
-  expect player.work("\r" + Case.short.keys()).contains("✗ 154 specks")
+  var player = Case.short.played(lesson_with(weak_washer + ["source pan 15000", "limit 1 speck"]))
+  expect player.press("").contains("✗ 154 specks")
   expect lines_below(player.press("\r"))[1..] == [
     "With habit 1, this dish would have had 1 speck, in place of 154.",
     "That's within the limit of 1 speck.",
@@ -54,7 +48,7 @@ test "a habit's one speck is worded as one, and so is the limit's" {
 
 test "with the most sesame, all three lines can still be read on the smallest screen" {
   loaded = lesson_with(weak_washer + ["source pan 1000000000", "limit 10000000 specks"])
-  var player = after_shift(careless, loaded)
+  var player = after_round(careless, loaded)
   screen = player.press("\r")
   expect lines_below(screen) == [
     no_fix,
@@ -111,13 +105,8 @@ test "on any shift, a rewind has a fix, or else all that the habits screen shows
 
   // After a practice, the habits screen starts with more than the recommended habits ticked.
   practiced = Habit.all.filter(habit => ticks[Int(habit)])
-  var player = if practiced.is_empty() { Player.new(loaded) } else { practicing(practiced, loaded) }
-  keys = rounds.commands_to_repeat(with_detours(detours), loaded.service)
-    .map(command => key_for(command))
-  rows = player.work("\r" + keys.join(""))
-    .lines()
-    .filter(line => line.starts_with(" 11:"))
-    .map(line => "{line}")
+  var player = after_round(with_detours(detours), loaded, practiced)
+  rows = player.press("").lines().filter(line => line.starts_with(" 11:")).map(line => "{line}")
   (habits, figures) = read_recommendation(edit player)
 
   var dishes_seen = 0
@@ -127,7 +116,7 @@ test "on any shift, a rewind has a fix, or else all that the habits screen shows
     dishes_seen += 1
     if dish.served == 0 { continue }
 
-    screen = player.press("\x1b[H" + down.repeat(row) + "\r")
+    screen = player.open_rewind(row)
     if screen.contains("FIX 1 OF") {
       expect not ["No fix", "habit", "limit"].any(part => screen.contains(part))
     } else {

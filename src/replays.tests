@@ -7,7 +7,7 @@ import ./sesame
 import ./words
 import ./testing/cases { Case }
 import ./testing/lessons { lesson_with, no_sesame }
-import ./testing/players { after_shift, down, left, right }
+import ./testing/players { after_round, down, left, right }
 import ./testing/rounds { careless, nearly_careful, work }
 
 // The rows of the panel beside the kitchen, with single spaces.
@@ -26,8 +26,8 @@ test "the rewind tells each contact of each route, with its time and its specks"
   routes = review.investigate(review.shift.servings[row]).routes
   expect routes.size > 1
 
-  var player = after_shift(round)
-  _ = player.press("\x1b[H" + down.repeat(row) + "\r")
+  var player = after_round(round)
+  _ = player.open_rewind(row)
   for number, route in routes {
     for depth, leg in route {
       // A route opens as the dish goes out, so it's already at a contact that the cook made then.
@@ -57,14 +57,14 @@ test "the rewind tells each contact of each route, with its time and its specks"
 
 test "at a contact, the rewind shows the kitchen just after it" {
   // Her hands give all that they have to the first thing that they touch.
-  var player = after_shift(nearly_careful, lesson_with(["touch hands -> plate 100%"]))
+  var player = after_round(nearly_careful, lesson_with(["touch hands -> plate 100%"]))
   expect player.press("\r{left}").contains("(100%) passed from your hands to plate 1.")
   expect [1, 10, 100, 1000].all(specks => not player.text_in(palette.heat(specks)).contains("@"))
 }
 
 test "the film of the shift counts the specks on the things that have the most" {
   worked = work(careless)
-  var player = after_shift(careless)
+  var player = after_round(careless)
   _ = player.press("v")
   for skips in 1..40 {
     scene = worked.scenes[5 * skips]
@@ -82,8 +82,9 @@ test "the film of a suggestion makes each of its changes in its turn, and ends c
   [first, changes] = review.investigate(review.shift.servings[5]).suggestions else panic("two ways")
   expect changes.size == 5
 
-  var player = after_shift(careless)
-  var screen = player.press(down.repeat(4) + "\r" + down.repeat(first.size) + "\r")
+  var player = after_round(careless)
+  _ = player.open_rewind(5)
+  var screen = player.press(down.repeat(first.size) + "\r")
   for _ in 0..60 {
     now = screen.lines()[0].words().last() else panic("the title has a clock")
     made = changes.filter(fix => words.clock(fix.time) < now)
@@ -151,7 +152,7 @@ fn clock_on(screen: Str) -> Text {
 }
 
 test "the key for later goes back to the dish as it's served, and no further" {
-  var player = after_shift(nearly_careful)
+  var player = after_round(nearly_careful)
   expect clock_on(player.press("\r")) == "11:03:02"
   expect [right, left, right].map(key => clock_on(player.press(key)))
     == ["11:03:02", "11:02:13", "11:03:02"]
@@ -160,7 +161,7 @@ test "the key for later goes back to the dish as it's served, and no further" {
 test "the rewind's clock only runs back, unless she asks for later" (choices: List<u8>) {
   set_time_limit(120s)
   short = lesson_with(["shift 4 minutes"])
-  var player = after_shift(each(careless, nearly_careful), short)
+  var player = after_round(each(careless, nearly_careful), short)
   var before = clock_on(player.press("\r"))
   for choice in choices.first_items(8) {
     // It plays for a while before each key. That stops it, and Space sets it going again.
@@ -182,7 +183,7 @@ test "the rewind's clock only runs back, unless she asks for later" (choices: Li
 }
 
 test "left to play, the rewind's clock never runs forward" {
-  var player = after_shift(each(careless, nearly_careful))
+  var player = after_round(each(careless, nearly_careful))
   _ = player.press("\r")
   times = List.filled_by(400, _ => clock_on(player.watch(100ms)))
   expect times.reversed().is_sorted() and player.press("").contains("This is the source")

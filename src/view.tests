@@ -1,6 +1,6 @@
 import ./rules { Percent, Rules }
 import ./testing/lessons { cleaning_at, lesson_with, no_sesame, soap_at }
-import ./testing/players { Player, after_shift, down, key_for, left, right }
+import ./testing/players { Player, after_round, down, key_for, keys_to_repeat, left, right }
 import ./testing/rounds { Errand, careful, careless, nearly_careful }
 
 test "the briefing comes first, and can be read again without losing the shift" {
@@ -93,14 +93,14 @@ test "the arrows walk as w, a, s and d do" {
 }
 
 test "the list shows which dishes were affected" {
-  var player = after_shift(nearly_careful)
+  var player = after_round(nearly_careful)
   screen = player.press("")
   expect screen.contains("Sesame reached 7 of 8 dishes") and screen.contains("3 went to a guest")
   expect ["✗", "✓ clean", "in the recipe"].map(mark => screen.count(mark)) == [7, 1, 4]
 }
 
 test "each row of the list has its dish's time, guest, plate and specks" {
-  var player = after_shift(nearly_careful)
+  var player = after_round(nearly_careful)
   rows = player.press("").lines().map(line => line.words().list().join(" "))
   expect rows[8..11] == [
     "11:00:21 Sesame noodles plate 5 in the recipe",
@@ -122,7 +122,7 @@ const one_speck_rules = """
   """
 
 test "a single speck is listed, and has a route and a fix" {
-  var player = after_shift(careless, lesson.parse(one_speck_rules))
+  var player = after_round(careless, lesson.parse(one_speck_rules))
   screen = player.press("")
   expect screen.contains("Sesame reached 1 of 1 dish ") and screen.contains("1 went to a guest")
   expect screen.contains("✗ 1 speck\n") and screen.count("clean") == 1
@@ -133,22 +133,21 @@ test "a single speck is listed, and has a route and a fix" {
 
 test "a second shift has the same rules as the first, and none of its sesame" {
   loaded = lesson.parse(one_speck_rules)
-  var player = after_shift(careless, loaded)
+  var player = after_round(careless, loaded)
   first = player.press("")
   expect player.press("ny").contains("2:00 left")
-  keys = rounds.commands_to_repeat(careless, loaded.service).map(command => key_for(command))
-  expect player.press(keys.join("")) == first
+  expect player.press(keys_to_repeat(careless, loaded)) == first
 }
 
 test "a careful shift is praised, and an empty one isn't" {
-  var player = after_shift(careful)
+  var player = after_round(careful)
   expect player.press("").contains("Every sesame-free dish that went out was clean.")
   expect player.press("ny").contains("10:00 left")
   expect player.press("fy").contains("there's no plate to judge")
 }
 
 test "the whole shift plays back with the sesame in color" {
-  var player = after_shift(careless)
+  var player = after_round(careless)
   expect player.press("v").contains("20,000")
   expect not player.text_in(palette.heat(1000)).contains("your hands")
   expect player.watch(1200ms).contains("You picked up pan 4.")
@@ -161,7 +160,7 @@ test "the whole shift plays back with the sesame in color" {
 }
 
 test "the rewind steps back through each contact to the source" {
-  var player = after_shift(nearly_careful)
+  var player = after_round(nearly_careful)
   expect player.press("\r").contains("The sesame is on plate 1.")
   for (told, carrier) in [
     ("You picked up plate 1.", "plate 1"),
@@ -181,7 +180,7 @@ test "the rewind steps back through each contact to the source" {
 }
 
 test "the rewind plays by itself, retracing her steps" {
-  var player = after_shift(nearly_careful)
+  var player = after_round(nearly_careful)
   _ = player.press("\r")
   expect player.watch(6s).contains("•")
   screen = player.watch(40s)
@@ -190,12 +189,12 @@ test "the rewind plays by itself, retracing her steps" {
 }
 
 test "a plate that wasn't affected has no rewind" {
-  var player = after_shift(careful)
+  var player = after_round(careful)
   expect player.press("\r{down}\r").contains("THE SHIFT IS OVER")
 }
 
 test "a fix is marked on the route, and can be watched" {
-  var player = after_shift(nearly_careful)
+  var player = after_round(nearly_careful)
   screen = player.press("\r{down}")
   expect screen.contains("FIX 2 OF 3") and screen.contains("2. 11:00:55 scrub the washer handle")
   expect screen.contains("✂ 11:00:55") and screen.count("✂") == 1
@@ -208,14 +207,14 @@ test "a fix is marked on the route, and can be watched" {
 }
 
 test "fixes that only work together are listed together" {
-  var player = after_shift(careless)
+  var player = after_round(careless)
   screen = player.press("\r{down}")
   expect screen.contains("these 2 changes in order")
     and screen.contains("change your cloth before you wiped the pass counter")
 }
 
 test "if the rules let nothing work, no fix is shown" {
-  var player = after_shift(careless, lesson_with(soap_at(0)))
+  var player = after_round(careless, lesson_with(soap_at(0)))
   screen = player.press("\r\r")
   expect screen.contains("No fix was found") and not screen.contains("✂")
 }
@@ -227,7 +226,7 @@ test "no keys break the review, whatever the shift and the soap" (
 ) {
   set_time_limit(120s)
   loaded = lesson_with(cleaning_at(soap) + ["shift 3 minutes"])
-  var player = after_shift(rounds.with_detours(detours), loaded)
+  var player = after_round(rounds.with_detours(detours), loaded)
   keys = ["\r", "\r", "\x1b", left, left, right, down, " ", "r", "v"]
   for choice in choices {
     _ = player.press(keys[choice % keys.size])

@@ -2,7 +2,7 @@
 import ../chores { Command }
 import ../lesson { Lesson }
 import ../shift { Shift }
-import ./players { Player, key_for }
+import ./players { Player, after_keys, key_for }
 
 pub type Case =
   | hasty      // She works the whole shift, and never washes.
@@ -20,14 +20,12 @@ const hasty_lines: List<Text> = [
 ]
 
 pub fn Case.keys(self) -> Text {
-  written: Text = match self {
+  match self {
     :hasty => hasty_lines.join("")
     :short => "waaa_ssssssssdddddd_wwwaawwwwwaaaa_ssssssssdddddd_aa_zzzzzz_aaaa_wwwwwwwddddddddddwd_saaasssssssaaaaaaaa_wwwwwwwddddddddddwd_zzzz"
     :door => "waaa_ssssssssdddddd_aa_wwwwwwwdddddddd_zzzzaaaasssssssaaaa_wwwaaaawwa_sssss_wwwwwwwdddddddddddwd_zzzzz"
     :two_wipes => "waaa_ssssssssdddddd_wwwdwwwwddddd_aaaasaaaaaaaaa_wwdddddddcczzzzzzzzzz"
   }
-
-  written.replace("_", " ")
 }
 
 const commands: List<Command> = [
@@ -52,8 +50,4 @@ pub fn Case.shift(self, loaded: Lesson = lesson.standard) -> Shift {
   worked
 }
 
-pub fn Case.played(self, loaded: Lesson = lesson.standard) -> Player {
-  var player = Player.new(loaded)
-  _ = player.work("\r" + @keys())
-  player
-}
+pub fn Case.played(self, loaded: Lesson = lesson.standard) -> Player { after_keys(@keys(), loaded) }
