@@ -10,6 +10,7 @@ import ./shift { Scene, Serving, Shift }
 import ./words
 import ./testing/players { after_round, down }
 import ./testing/rounds { Errand, careless, nearly_careful, way_until, with_detours, work }
+import ./testing/screens { FixRow, suggestions_on }
 
 // What a helper would take the words to mean.
 fn meaning(advice: Str) -> List<Effect> {
@@ -27,38 +28,22 @@ fn meaning(advice: Str) -> List<Effect> {
   }
 }
 
-// A row such as "11:00:55 wash your hands before you picked up pan 1".
-data Row { clock: Text, advice: Text, landmark: Text }
-
-fn read_suggestions(screen: Str) -> List<List<Row>> {
-  var suggestions = List<List<Row>>()
-  for line in screen.lines() {
-    (lead, some(row)) = line.trim().cut(' ') else continue
-    if lead == "{suggestions.size + 1}." { suggestions.push([]) } else if lead != "+" { continue }
-    (clock, some(told)) = row.cut(' ') else panic("no advice in '{line}'")
-    (advice, some(landmark)) = told.cut_text(" before ") else panic("no landmark in '{line}'")
-    suggestions[suggestions.size - 1].push(Row { clock, advice, landmark })
-  }
-
-  suggestions
-}
-
-fn Row.scene(self, worked: Shift) -> Frozen<Scene> {
+fn FixRow.scene(self, worked: Shift) -> Frozen<Scene> {
   worked.scenes.first_where(scene => words.clock(scene.kitchen.clock) == @clock)
     else panic("she was busy at {@clock}")
 }
 
 // The first place in the log where she could act, at the row's time.
-fn Row.earliest(self, worked: Shift) -> Size { @scene(worked).count }
+fn FixRow.earliest(self, worked: Shift) -> Size { @scene(worked).count }
 
-fn Row.names(self, event: Event) -> Bool {
+fn FixRow.names(self, event: Event) -> Bool {
   if event is :slid_over_pass(plate) { return @landmark == "the cook served {words.name(plate)}" }
 
   words.event(event).lower_ascii() == "{@landmark}."
 }
 
 // Whether she can do what the row says from this spot.
-fn Row.is_done_at(self, spot: Spot) -> Bool {
+fn FixRow.is_done_at(self, spot: Spot) -> Bool {
   match meaning(@advice)[0] {
     :clean(:hands, _) => spot.within_reach() == some(:station(:sink))
     :clean(surface, _) => spot.within_reach()?.surface() == some(surface)
@@ -79,7 +64,7 @@ fn walk(edit kitchen: Kitchen, is_there: fn(Spot) -> Bool) -> List<Event> {
 }
 
 // All that she touches and cleans, from where she stands at the row's time until she's back there.
-fn Row.effects(self, worked: Shift) -> List<Effect> {
+fn FixRow.effects(self, worked: Shift) -> List<Effect> {
   var kitchen = copy @scene(worked).kitchen
   start = kitchen.spot
   there = walk(edit kitchen, spot => @is_done_at(spot))
@@ -94,7 +79,7 @@ fn Row.effects(self, worked: Shift) -> List<Effect> {
 }
 
 // The last place, if she puts it off until just before what the row names.
-fn Row.latest(self, worked: Shift) -> Size {
+fn FixRow.latest(self, worked: Shift) -> Size {
   start = @earliest(worked)
   wait =
     worked.log[start..].find_where(entry => @names(entry.event)) else panic("{@landmark}? Never.")
@@ -103,7 +88,12 @@ fn Row.latest(self, worked: Shift) -> Size {
   if worked.log[start + wait].event is :wiped(_) { start + wait - 1 } else { start + wait }
 }
 
-fn specks_after(worked: Shift, serving: Serving, rows: [Row], place: fn(Row) -> Size) -> Size {
+fn specks_after(
+  worked: Shift,
+  serving: Serving,
+  rows: [FixRow],
+  place: fn(FixRow) -> Size,
+) -> Size {
   var effects = List<Effect>()
   places = rows.map(row => place(row))
   for index, effect in worked.effects()[..serving.count] {
@@ -118,15 +108,15 @@ fn specks_after(worked: Shift, serving: Serving, rows: [Row], place: fn(Row) -> 
 }
 
 // Returns all the advice that was given.
-fn follow_all_advice(round: [Errand], plates: Size) -> List<Row> {
+fn follow_all_advice(round: [Errand], plates: Size) -> List<FixRow> {
   worked = work(round)
-  var player = after_round(round), followed = List<Row>()
+  var player = after_round(round), followed = List<FixRow>()
   player.enlarge()
   were_clean = worked.servings.filter(serving => specks_after(worked, serving, [], _ => 0) == 0)
   for dish, serving in worked.servings.first_items(plates) {
     is_affected =
       serving.order.recipe is not :sesame and specks_after(worked, serving, [], _ => 0) > 0
-    suggestions = read_suggestions(player.open_rewind(dish))
+    suggestions = suggestions_on(player.open_rewind(dish))
     expect suggestions.is_empty() != is_affected
     for number, rows in suggestions {
       expect specks_after(worked, serving, rows, row => row.earliest(worked)) == 0
@@ -160,7 +150,7 @@ test "doing what the screen says works on any round" (detours: List<(u8, Errand)
 }
 
 // Walks to the place for it, does it, and walks back, all by the keys.
-fn Row.carry_out(self, edit worked: Shift) {
+fn FixRow.carry_out(self, edit worked: Shift) {
   start = worked.kitchen.spot
   for step in way_until(start, spot => @is_done_at(spot)) { _ = worked.act(step) }
   _ = worked.act(if @advice.starts_with("scrub") { :scrub } else { :work })
@@ -173,7 +163,7 @@ fn specks_on_second_tries(round: [Errand], dish: Size) -> List<Size> {
   var player = after_round(round), amounts = List<Size>()
   player.enlarge()
   scenes = work(round).scenes
-  for rows in read_suggestions(player.open_rewind(dish)) {
+  for rows in suggestions_on(player.open_rewind(dish)) {
     var again = Shift.new(lesson.standard.service)
     for index, command in rounds.commands_to_repeat(round) {
       if again.servings.size > dish { break }

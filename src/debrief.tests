@@ -4,9 +4,10 @@ import ./testing/cases { Case }
 import ./testing/lessons {
   lesson_with, no_sesame, one_speck_after_a_wash, slow_orders, washer_at, weak_washer,
 }
-import ./testing/players { Marks, after_round, marks_on, practicing }
+import ./testing/players { after_round, practicing }
 import ./testing/pupils { obey }
 import ./testing/rounds { Errand, careful, careless, with_detours }
+import ./testing/screens { Marks, marks_on, unwrapped }
 
 fn list_after(case: Case, changes: [Text] = []) -> Text {
   var player = case.played(lesson_with(changes))
@@ -81,7 +82,7 @@ test "a dish that habits would leave with one speck isn't kept clean" {
   expect player.press("").contains("Habits would only have lessened the sesame.")
   screen = player.press("h")
   expect marks_on(screen) == Marks { ticked: [1], recommended: [1] }
-  expect screen.words().list().join(" ").contains("Pea risotto allergic 152 specks 1 speck ")
+  expect unwrapped(screen).contains("Pea risotto allergic 152 specks 1 speck ")
 }
 
 test "after any shift, the line speaks only of what she practiced, or of what she could add" (

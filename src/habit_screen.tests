@@ -4,10 +4,7 @@ import ./testing/cases { Case }
 import ./testing/lessons { lesson_with, no_sesame, slow_orders, weak_washer }
 import ./testing/players { after_round, down, keys_to_toggle }
 import ./testing/rounds { careless }
-
-fn rows_of(screen: Str) -> List<Text> { screen.lines().map(line => line.words().list().join(" ")) }
-
-fn dish_rows(screen: Str) -> List<Text> { rows_of(screen).filter(row => row.contains(" speck")) }
+import ./testing/screens { dish_rows, rows_of }
 
 test "the screen has each habit's misses, and starts with the recommended ones ticked" {
   var player = Case.hasty.played()

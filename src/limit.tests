@@ -9,32 +9,16 @@ import ./testing/cases { Case }
 import ./testing/lessons {
   cleaning_at, lesson_with, one_speck_after_a_wash, slow_orders, sources_at, washer_at, weak_washer,
 }
-import ./testing/players {
-  Marks, Player, after_keys, after_round, down, left, marks_on, practicing,
-}
+import ./testing/players { Player, after_keys, after_round, down, left, practicing }
 import ./testing/pupils { obey }
 import ./testing/rounds { Errand, with_detours }
+import ./testing/screens { Marks, dish_rows, marks_on, unwrapped, verdicts }
 
 // As in the owner's cases, she finishes each job before she reads the line again.
 fn after_practice(habits: [Habit], loaded: Lesson) -> Player {
   var player = practicing(habits, loaded)
   _ = obey(edit player, keys: 100)
   player
-}
-
-// The rows of the sesame-free dishes, with single spaces.
-fn dish_rows(screen: Str) -> List<Text> {
-  screen.lines()
-    .filter(line => line.starts_with(" 11:") and not line.contains("in the recipe"))
-    .map(line => line.words().list().join(" "))
-}
-
-// What the list says of each sesame-free dish, which comes after its plate's number.
-fn verdicts(list: Str) -> List<Text> {
-  dish_rows(list).map(row => {
-    (_, some(rest)) = row.cut_text(" plate ") else panic("this isn't the list")
-    rest.words().list()[1..].join(" ")
-  })
 }
 
 // The text that has the alarm's color, even in the chosen row, which has a style of its own.
@@ -63,8 +47,8 @@ test "care passes with a weak washer" {
 test "a dish at the limit isn't affected, and one over it is" {
   var player = after_practice(care, lesson_with(weak_washer + ["limit 87 specks"]))
   list = player.press("")
-  expect dish_rows(list)[4].contains("stew") and verdicts(list)[4] == "~ 87 specks"
-  expect dish_rows(list)[7].contains("soup") and verdicts(list)[7] == "✗ 90 specks"
+  expect dish_rows(list)[6].contains("stew") and verdicts(list)[4] == "~ 87 specks"
+  expect dish_rows(list)[11].contains("soup") and verdicts(list)[7] == "✗ 90 specks"
   expect list.contains("Sesame was over the limit of 87 specks in 1 of 8 sesame-free dishes.")
   expect list.contains("Further habits wouldn't have helped.") and not list.contains("allergy")
 
@@ -166,9 +150,7 @@ test "the largest limit fits on the screen, with the dishes that are over it" {
   worst = sources_at(1_000_000_000) + cleaning_at(0) + ["touch pan -> plate 100%"]
   var player = after_round(rounds.careless, lesson_with(worst + ["limit 1000000000 specks"]))
   list = player.press("")
-  expect list.words()
-    .list()
-    .join(" ")
+  expect unwrapped(list)
     .contains("Sesame was over the limit of 1,000,000,000 specks in 1 of 8 sesame-free dishes.")
   expect list.contains("✗ 1,105,341,531 specks") and list.contains("q quit")
   expect not list.contains("…") and not player.press("h").contains("…")

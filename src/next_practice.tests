@@ -6,8 +6,9 @@ import ./trials { Trial, recommend }
 import ./words
 import ./testing/cases { Case }
 import ./testing/lessons { lesson_with, slow_orders, weak_washer }
-import ./testing/players { Marks, Player, keys_to_toggle, marks_on, practicing }
+import ./testing/players { Player, keys_to_toggle, practicing }
 import ./testing/pupils { obey }
+import ./testing/screens { Marks, dish_rows, marks_on, unwrapped }
 
 // Takes the short shift's advice, which is habit 1 alone, and follows that practice to its end.
 fn after_first_advice() -> Player {
@@ -74,7 +75,7 @@ test "a practiced habit stays ticked even if its replay does harm, and that's ma
   _ = player.work(Case.two_wipes.keys())
   screen = player.press("h")
   expect marks_on(screen) == Marks { ticked: [3], practiced: [3] }
-  expect screen.words().list().join(" ").contains("Tomato soup 0 specks 1 speck ▲ worse")
+  expect unwrapped(screen).contains("Tomato soup 0 specks 1 speck ▲ worse")
 }
 
 test "practiced habits stay ticked when the washer is to blame" {
@@ -108,7 +109,7 @@ fn check_screen(screen: Str, review: Review, ticked: [Habit], practiced: [Habit]
 
   expect not screen.contains("…") and screen.contains("Esc back")
 
-  rows = screen.lines().filter(line => line.starts_with(" 11:"))
+  rows = dish_rows(screen)
   replayed = Trial.new(review, ticked).outcomes
     .filter(outcome => outcome.serving.order.recipe is not :sesame)
   expect rows.size == replayed.size

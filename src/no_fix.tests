@@ -5,8 +5,9 @@ import ./rules { Percent }
 import ./words
 import ./testing/cases { Case }
 import ./testing/lessons { lesson_with, soap_at, washer_at, weak_washer }
-import ./testing/players { Player, after_round, marks_on }
+import ./testing/players { Player, after_round }
 import ./testing/rounds { Errand, careless, with_detours }
+import ./testing/screens { dish_rows, marks_on }
 
 const no_fix: Text = "No fix was found that removes every speck."
 const with_habit: Text = "With habit 1, this dish would have had 2 specks, in place of 205."
@@ -68,7 +69,7 @@ fn read_recommendation(edit player: Player) -> (List<Habit>, List<Figures>) {
   others = marks.ticked.filter(number => not marks.recommended.has(number))
   screen = player.press(others.map(number => "{number}").join(""))
   _ = player.press("\x1b")
-  figures = screen.lines().filter(line => line.starts_with(" 11:")).map(line => {
+  figures = dish_rows(screen).map(line => {
     [served, with_habits] = line.replace(",", "").words().filter_map(word => word.to_int()) else {
       panic("two figures in '{line}'")
     }
@@ -106,7 +107,7 @@ test "on any shift, a rewind has a fix, or else all that the habits screen shows
   // After a practice, the habits screen starts with more than the recommended habits ticked.
   practiced = Habit.all.filter(habit => ticks[Int(habit)])
   var player = after_round(with_detours(detours), loaded, practiced)
-  rows = player.press("").lines().filter(line => line.starts_with(" 11:")).map(line => "{line}")
+  rows = dish_rows(player.press(""))
   (habits, figures) = read_recommendation(edit player)
 
   var dishes_seen = 0

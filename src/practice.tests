@@ -4,6 +4,7 @@ import ./testing/cases { Case }
 import ./testing/lessons { lesson_with, no_sesame }
 import ./testing/players { Player }
 import ./testing/pupils { obey }
+import ./testing/screens { is_dish_row }
 
 test "practice that's followed serves at least 10 with none affected, and is compared" {
   (ticks, served) = each(("", 12), ("24", 11))
@@ -37,8 +38,8 @@ test "practice that's ignored is the same shift, and the next one has no reminde
   expect list.contains(
     "Now: 6 of 7 affected, 10 served   Previous shift: 6 of 7 affected, 10 served"
   )
-  expect list.lines().filter(line => line.starts_with(" 11:"))
-    == ordinary.press("").lines().filter(line => line.starts_with(" 11:"))
+  expect list.lines().filter(line => is_dish_row(line))
+    == ordinary.press("").lines().filter(line => is_dish_row(line))
 
   expect practicing.press("ny") == opening
   expect not practicing.press("fy").contains("Previous")

@@ -9,15 +9,7 @@ import ./testing/cases { Case }
 import ./testing/lessons { lesson_with, no_sesame }
 import ./testing/players { after_round, down, left, right }
 import ./testing/rounds { careless, nearly_careful, work }
-
-// The rows of the panel beside the kitchen, with single spaces.
-fn side_panel(screen: Str) -> List<Text> {
-  screen.lines()[1..17].map(line => {
-    var beside = ""
-    for c in line.char_list().last_items(max(line.char_count() - 55, 0)) { beside.push_char(c) }
-    beside.words().list().join(" ")
-  })
-}
+import ./testing/screens { side_panel }
 
 test "the rewind tells each contact of each route, with its time and its specks" {
   round = each(careless, nearly_careful)

@@ -2,6 +2,7 @@ import ./rules { Percent, Rules }
 import ./testing/lessons { cleaning_at, lesson_with, no_sesame, soap_at }
 import ./testing/players { Player, after_round, down, key_for, keys_to_repeat, left, right }
 import ./testing/rounds { Errand, careful, careless, nearly_careful }
+import ./testing/screens { rows_of }
 
 test "the briefing comes first, and can be read again without losing the shift" {
   var player = Player.new()
@@ -101,7 +102,7 @@ test "the list shows which dishes were affected" {
 
 test "each row of the list has its dish's time, guest, plate and specks" {
   var player = after_round(nearly_careful)
-  rows = player.press("").lines().map(line => line.words().list().join(" "))
+  rows = rows_of(player.press(""))
   expect rows[8..11] == [
     "11:00:21 Sesame noodles plate 5 in the recipe",
     "11:01:10 Tomato soup plate 6 ✓ clean",

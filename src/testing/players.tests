@@ -86,25 +86,6 @@ pub fn Player.open_rewind(edit self, row: Size) -> Text { @press(home + down.rep
 // Makes the terminal so large that no suggestion is wrapped, or scrolled out of sight.
 pub fn Player.enlarge(edit self) { @session.resize((120, 70)) }
 
-// The numbers of the habits that have each thing on their row of the habits screen.
-pub data Marks { ticked: List<Size> = [], practiced: List<Size> = [], recommended: List<Size> = [] }
-
-pub fn marks_on(screen: Str) -> Marks {
-  Marks {
-    ticked: habits_with("[x]", screen),
-    practiced: habits_with("practiced", screen),
-    recommended: habits_with("recommended", screen),
-  }
-}
-
-fn habits_with(mark: Str, screen: Str) -> List<Size> {
-  Habit.all.map(habit => habit.number).filter(number => {
-    row = screen.lines().first_where(line => line.starts_with(" {number} ["))
-      else panic("this isn't the habits screen")
-    row.contains(mark)
-  })
-}
-
 pub fn Player.watch(edit self, time: Duration) -> Text {
   for _ in 0..time.ms() / 100 {
     @session.advance(100ms)

@@ -5,6 +5,7 @@ import ../lesson
 import ../shift { Shift }
 import ./players { Player, key_for }
 import ./rounds { way_to }
+import ./screens { next_line }
 
 // The walk to the place that's in capitals, and then the key to press there.
 pub fn commands_to_obey(line: Str, spot: Spot) -> List<Command> {
@@ -23,11 +24,6 @@ pub fn commands_to_obey(line: Str, spot: Spot) -> List<Command> {
     [station] => way_to(spot, station) + [key]
     else => panic("'{line}' names two places")
   }
-}
-
-fn next_line(screen: Str) -> Text {
-  (_, some(rest)) = screen.cut_text("Next: ") else panic("this isn't the shift")
-  rest.cut('\n').0
 }
 
 // Does just what the screen says until the shift is over. Returns the same shift, worked alongside.
