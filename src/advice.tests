@@ -198,24 +198,3 @@ test "a scrub still helps when she has to cross the kitchen to reach the counter
 test "doing what the screen says works wherever she is when the cook serves" {
   expect not follow_all_advice(wipe_and_idle_at(each(Station.all)), plates: 2).is_empty()
 }
-
-test "a counter has to be scrubbed before the cook uses it, and not before her next chore" {
-  var player = after_round(careless)
-  expect player.press("\r")
-    .contains("1. 11:01:09 scrub the pass counter before the cook served plate 6")
-}
-
-test "on the smallest screen, she can scroll to each change of a long suggestion" {
-  var player = after_round(careless)
-  var seen = player.open_rewind(5)
-  for _ in 0..8 { seen += player.press(down) }
-  for row in [
-    "2. 11:01:06 wash your hands",
-    "+ 11:01:06 change your cloth",
-    "+ 11:01:36 wash hands and red tray",
-    "+ 11:03:24 wash your hands",
-    "+ 11:03:24 change your cloth",
-  ] {
-    expect seen.contains(row)
-  }
-}

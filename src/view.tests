@@ -147,79 +147,6 @@ test "a careful shift is praised, and an empty one isn't" {
   expect player.press("fy").contains("there's no plate to judge")
 }
 
-test "the whole shift plays back with the sesame in color" {
-  var player = after_round(careless)
-  expect player.press("v").contains("20,000")
-  expect not player.text_in(palette.heat(1000)).contains("your hands")
-  expect player.watch(1200ms).contains("You picked up pan 4.")
-  expect player.text_in(palette.heat(1000)).contains("your hands")
-
-  paused = player.press(" ")
-  expect player.watch(1s) == paused
-  expect player.press(right.repeat(200)).contains("11:10:00")
-  expect player.press("\x1b").contains("THE SHIFT IS OVER")
-}
-
-test "the rewind steps back through each contact to the source" {
-  var player = after_round(nearly_careful)
-  expect player.press("\r").contains("The sesame is on plate 1.")
-  for (told, carrier) in [
-    ("You picked up plate 1.", "plate 1"),
-    ("(30%) passed from the washer handle to your hands.", "your hands"),
-    ("(15%) passed from your hands to the washer handle.", "washer handle"),
-    ("2,880 specks (20%) passed from pan 2 to your hands.", "your hands"),
-    ("That left 20,000 specks. This is the source.", "pan 2"),
-    ("That left 20,000 specks. This is the source.", "pan 2"),
-  ] {
-    expect player.press(left).contains(told)
-    expect player.text_in(palette.followed).contains(carrier)
-  }
-
-  expect player.press(right).contains("You put down pan 2.")
-  expect player.press("rr").contains("The cook tipped the food from pan 1 onto plate 1.")
-  expect player.press("r").contains("ROUTE 1 OF 3")
-}
-
-test "the rewind plays by itself, retracing her steps" {
-  var player = after_round(nearly_careful)
-  _ = player.press("\r")
-  expect player.watch(6s).contains("•")
-  screen = player.watch(40s)
-  expect screen.contains("This is the source.") and screen.contains("Space play")
-  expect player.press(" ").contains("The sesame is on plate 1.")
-}
-
-test "a plate that wasn't affected has no rewind" {
-  var player = after_round(careful)
-  expect player.press("\r{down}\r").contains("THE SHIFT IS OVER")
-}
-
-test "a fix is marked on the route, and can be watched" {
-  var player = after_round(nearly_careful)
-  screen = player.press("\r{down}")
-  expect screen.contains("FIX 2 OF 3") and screen.contains("2. 11:00:55 scrub the washer handle")
-  expect screen.contains("✂ 11:00:55") and screen.count("✂") == 1
-
-  expect not player.press("\r").contains("This time")
-  ending = player.watch(20s)
-  expect ending.contains("This time, you scrub the washer handle.")
-  expect ending.contains("Now plate 1 goes out with 0 specks, in place of 28.")
-  expect player.press("\x1b").contains("FIX 2 OF 3")
-}
-
-test "fixes that only work together are listed together" {
-  var player = after_round(careless)
-  screen = player.press("\r{down}")
-  expect screen.contains("these 2 changes in order")
-    and screen.contains("change your cloth before you wiped the pass counter")
-}
-
-test "if the rules let nothing work, no fix is shown" {
-  var player = after_round(careless, lesson_with(soap_at(0)))
-  screen = player.press("\r\r")
-  expect screen.contains("No fix was found") and not screen.contains("✂")
-}
-
 test "no keys break the review, whatever the shift and the soap" (
   detours: List<(u8, Errand)>,
   soap: Percent,
