@@ -1,3 +1,4 @@
+// The list of dishes. What a limit does to it is tested in limit.tests.
 import ./lesson
 import ./rules { Percent }
 import ./testing/cases { Case }
@@ -6,8 +7,36 @@ import ./testing/lessons {
 }
 import ./testing/players { after_round, practicing }
 import ./testing/pupils { obey }
-import ./testing/rounds { Errand, careful, careless, with_detours }
-import ./testing/screens { Marks, marks_on, unwrapped }
+import ./testing/rounds { Errand, careful, careless, nearly_careful, with_detours }
+import ./testing/screens { Marks, marks_on, rows_of, unwrapped }
+
+// --- The dishes ---
+
+test "the list shows which dishes were affected" {
+  var player = after_round(nearly_careful)
+  screen = player.press("")
+  expect screen.contains("Sesame reached 7 of 8 dishes") and screen.contains("3 went to a guest")
+  expect ["✗", "✓ clean", "in the recipe"].map(mark => screen.count(mark)) == [7, 1, 4]
+}
+
+test "each row of the list has its dish's time, guest, plate and specks" {
+  var player = after_round(nearly_careful)
+  rows = rows_of(player.press(""))
+  expect rows[8..11] == [
+    "11:00:21 Sesame noodles plate 5 in the recipe",
+    "11:01:10 Tomato soup plate 6 ✓ clean",
+    "11:03:02 Pea risotto allergic plate 1 ✗ 28 specks",
+  ]
+}
+
+test "a careful shift is praised, and an empty one isn't" {
+  var player = after_round(careful)
+  expect player.press("").contains("Every sesame-free dish that went out was clean.")
+  expect player.press("ny").contains("10:00 left")
+  expect player.press("fy").contains("there's no plate to judge")
+}
+
+// --- The line on habits ---
 
 fn list_after(case: Case, changes: [Text] = []) -> Text {
   var player = case.played(lesson_with(changes))

@@ -1,5 +1,5 @@
 // What the rewind shows: a dish's routes, its fixes, and what's said when it has none. Whether the
-// fixes work as they're worded is checked in advice.tests.
+// fixes work as they're worded is checked in advice_model.tests.
 import ./lesson
 import ./rules { Percent }
 import ./testing/cases { Case }
