@@ -5,7 +5,7 @@ import ./testing/cases { Case }
 import ./testing/lessons {
   lesson_with, no_sesame, one_speck_after_a_wash, slow_orders, washer_at, weak_washer,
 }
-import ./testing/players { after_round, practicing }
+import ./testing/players { after_keys, after_round, practicing }
 import ./testing/pupils { obey }
 import ./testing/rounds { Errand, careful, careless, nearly_careful, with_detours }
 import ./testing/screens { Marks, marks_on, rows_of, unwrapped }
@@ -34,6 +34,12 @@ test "a careful shift is praised, and an empty one isn't" {
   expect player.press("").contains("Every sesame-free dish that went out was clean.")
   expect player.press("ny").contains("10:00 left")
   expect player.press("fy").contains("there's no plate to judge")
+}
+
+test "the pace has the slowest dish, if any went out" {
+  var hasty = Case.hasty.played(), idle = after_keys("")
+  expect hasty.press("").lines().has(" Served: 10   Still waiting: 2   Slowest dish: 3:57")
+  expect idle.press("").lines().has(" Served: 0   Still waiting: 1")
 }
 
 // --- The line on habits ---

@@ -2,7 +2,7 @@
 import ./lesson
 import ./testing/cases { Case }
 import ./testing/lessons { lesson_with, no_sesame }
-import ./testing/players { after_round, down, right }
+import ./testing/players { after_round, down, left, right }
 import ./testing/rounds { careless, work }
 import ./testing/screens { side_panel }
 
@@ -32,6 +32,19 @@ test "the film of the shift counts the specks on the things that have the most" 
     expect side_panel(screen)[1..=heaviest.size]
       == heaviest.map(thing => "{words.label(thing)} {levels.on(thing).with_commas()}")
   }
+}
+
+test "at its end, a film has the last tally, and can be stepped back or started again" {
+  var player = Case.hasty.played()
+  end = player.press("v" + right.repeat(200))
+  expect end.contains("THE WHOLE SHIFT  11:10:00")
+  expect side_panel(end)[1] == "plate 2 18,879"
+  expect side_panel(end)[14..] == ["pan 2 929", "and 7 more"]
+
+  expect player.press(left).contains("THE WHOLE SHIFT  11:09:52")
+  expect player.press(right) == end
+  again = player.press("_")
+  expect again.contains("THE WHOLE SHIFT  11:00:00") and again.contains("Space pause")
 }
 
 test "the film of a suggestion makes each of its changes in its turn, and ends clean" {

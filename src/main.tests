@@ -73,6 +73,13 @@ test "rules that are missing or wrong stop it before it takes the screen" {
   expect Stdout.out.is_empty()
 }
 
+test "rules can't be both loaded and printed" {
+  run_as_written()
+  Env.arguments = ["--rules", "mine.rules", "--print-rules"]
+  expect main() == 2 and Stdout.out.is_empty()
+  expect Log.lines.any(line => line.contains("--print-rules can't be used with --rules"))
+}
+
 test "the printed rules have a limit of 0, say what it's for, and load unchanged" {
   run_as_written()
   Env.arguments = ["--print-rules"]

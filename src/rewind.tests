@@ -246,6 +246,21 @@ test "a dish that would still be affected isn't said to be within the limit" {
   expect lines_below(player.open_rewind(risotto)) == [no_fix, with_habit]
 }
 
+test "a dish that's already within the limit isn't said to be brought within it" {
+  var player = Case.hasty.played(lesson_with(weak_washer + ["limit 400 specks"]))
+  expect dish_rows(player.press(""))[2].contains("Pea risotto")
+  expect dish_rows(player.press(""))[2].ends_with("~ 362 specks")
+  expect lines_below(player.open_rewind(2))
+    == [no_fix, "With habit 1, this dish would have had 2 specks, in place of 362."]
+
+  _ = player.press("\x1b")
+  expect lines_below(player.open_rewind(3)) == [
+    no_fix,
+    "With habit 1, this dish would have had 77 specks, in place of 906.",
+    "That's within the limit of 400 specks.",
+  ]
+}
+
 test "if no habit is recommended, the rewind names none" {
   var player = Case.short.played(lesson_with(weak_washer + ["limit 205 specks"]))
   expect player.press("").contains("~ 205 specks")

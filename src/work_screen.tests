@@ -1,9 +1,11 @@
 // The screen of an ordinary shift.
 import ./lesson { Lesson }
 import ./rules { Rules }
+import ./testing/cases { Case }
 import ./testing/lessons { lesson_with, no_sesame }
 import ./testing/players { Player, down, key_for, left, right }
 import ./testing/rounds { careless }
+import ./testing/screens { next_line }
 
 test "the screen says what Space would do, what it did, and why it can't" {
   var player = Player.new()
@@ -12,6 +14,46 @@ test "the screen says what Space would do, what it did, and why it can't" {
   expect screen.contains("You pick up dirty pans.") and screen.contains("Next: stack these")
   expect player.press(" ").contains("Your hands are full.")
   expect not player.press("s").contains("Your hands are full.")
+}
+
+test "the line names each job in turn, from the stove to the rack" {
+  var player = Player.new()
+  for (keys, job) in [
+    ("\r", "clear the pans from the STOVE. A tray holds more than your hands."),
+    ("waaa_ssssssssdddddd_", "start the WASHER."),
+    ("aa_zzzzzz", "open the WASHER."),
+    ("_", "put away the dishes on the CLEAN side."),
+    ("aaaa_", "take the clean pans through the door [+] to the RACK."),
+  ] {
+    expect next_line(player.press(keys)) == job
+  }
+}
+
+test "each messy counter is marked, shouted about and named in the line, until it's wiped" {
+  var player = Player.new()
+  both = player.press("\r" + Case.short.keys())
+  expect both.count("MESSY") == 2
+  expect both.contains("Wipe my PREP!") and both.contains("Wipe the PASS!")
+  expect next_line(both) == "wipe the PREP counter."
+
+  one = player.press("saaaaaaawc")
+  expect one.count("MESSY") == 1
+  expect not one.contains("Wipe my PREP!") and one.contains("Wipe the PASS!")
+  expect next_line(one) == "wipe the PASS."
+}
+
+test "news of a dish stays while she walks, but a step clears a refusal" {
+  (ding, refusal) = ("Ding! Sesame noodles goes out.", "Walk into the door to open it.")
+  var player = Player.new()
+  served = player.press("\rzzzzz")
+  expect served.contains(ding) and served.contains("All caught up.")
+
+  walked = player.press("ddddd")
+  expect walked.contains(ding) and walked.contains("11:00:30")
+  refused = player.press("_")
+  expect refused.contains(refusal) and refused.contains("11:00:30")
+  cleared = player.press("a")
+  expect not cleared.contains(refusal) and cleared.contains("11:00:31")
 }
 
 test "orders pile up, and the cook says why" {
