@@ -1,7 +1,7 @@
 // The entries in a shift's log.
 import ./rules { Rules }
 import ./sesame { Effect, specks }
-import ./things { Thing, Tray }
+import ./things { Handle, Thing, Tray }
 
 pub type Event =
   | left_over(Thing)  // It held a sesame dish before the shift began.
@@ -74,4 +74,29 @@ pub fn Remedy.events(self) -> List<Event> {
     :wash_tray(tray) => [:washed(:tray(tray)), :washed(:hands)]
     :scrub(surface) => [:washed(surface)]
   }
+}
+
+spec fn done_by(remedy: Remedy) -> [Effect] {
+  match remedy {
+    :wash_hands => [:clean(:hands, :soap)]
+    :change_cloth => [:fresh_cloth]
+    :wash_tray(tray) => [:clean(:tray(tray), :soap), :clean(:hands, :soap)]
+    :scrub(surface) => [:clean(surface, :soap)]
+  }
+}
+
+pub spec fn with_its_walk(remedy: Remedy, door: Handle?) -> [Effect] {
+  handle = door else return done_by(remedy)
+  [Effect.touch(:hands, :handle(handle))] + done_by(remedy) + [:touch(:hands, :handle(handle))]
+}
+
+// What a fix or a habit adds to a replay. If the remedy is behind a door, she pulls that on her way
+// there and on her way back.
+pub fn Remedy.effects(self, door: Handle?) -> List<Effect> {
+  claim result == with_its_walk(self, door)
+
+  done = @events().map(event => event.effect())
+  handle = door else return done
+  pull = Event.pulled(:handle(handle)).effect()
+  [pull] + done + [pull]
 }

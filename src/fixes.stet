@@ -1,14 +1,14 @@
 // Looks for washes and cloth changes that would have kept a plate clean. The search only proposes
 // them, and a replay decides.
 import ./chains { Leg }
-import ./events { Event, Remedy }
+import ./events { Remedy, with_its_walk }
 import ./reel { Reel }
 import ./rules { Rules }
 import ./sesame { Effect, Probe, specks }
 import ./things { Handle, Thing }
 
-// A remedy that's slipped into the shift, just before the effect at index `before`. If it's behind
-// a door, she pulls that on her way there and on her way back.
+// A remedy that's slipped into the shift, just before the effect at index `before`. `door` is the
+// one that's on her way to it, if any.
 pub data Fix { remedy: Remedy, before: Size, time: Size, door: Handle? = none }
 
 // Fixes that work together, in time order.
@@ -19,25 +19,11 @@ const max_rounds = 10
 const max_tries_per_leg = 16
 const max_tries_per_round = 48
 
-spec fn done_by(remedy: Remedy) -> [Effect] {
-  match remedy {
-    :wash_hands => [:clean(:hands, :soap)]
-    :change_cloth => [:fresh_cloth]
-    :wash_tray(tray) => [:clean(:tray(tray), :soap), :clean(:hands, :soap)]
-    :scrub(surface) => [:clean(surface, :soap)]
-  }
-}
-
-spec fn with_its_walk(fix: Fix) -> [Effect] {
-  door = fix.door else return done_by(fix.remedy)
-  [Effect.touch(:hands, :handle(door))] + done_by(fix.remedy) + [:touch(:hands, :handle(door))]
-}
-
 pub spec fn added_before(index: Int, fixes: [Fix], count: Int) -> [Effect] {
   if count <= 0 or count > fixes.size { return [] }
   fix = fixes[count - 1]
   earlier = added_before(index, fixes, count - 1)
-  if fix.before == index { earlier + with_its_walk(fix) } else { earlier }
+  if fix.before == index { earlier + with_its_walk(fix.remedy, fix.door) } else { earlier }
 }
 
 // The first `count` effects, all kept and in order, with each fix in its place.
@@ -53,14 +39,7 @@ pub spec fn keeps_clean(rules: Rules, effects: [Effect], fixes: [Fix], plate: Th
   specks(rules, replayed, replayed.size, plate) == 0
 }
 
-pub fn Fix.effects(self) -> List<Effect> {
-  claim result == with_its_walk(self)
-
-  done = @remedy.events().map(event => event.effect())
-  door = @door else return done
-  pull = Event.pulled(:handle(door)).effect()
-  [pull] + done + [pull]
-}
+pub fn Fix.effects(self) -> List<Effect> { @remedy.effects(@door) }
 
 pub fn amend(effects: [Effect], fixes: [Fix]) -> List<Effect> {
   claim result == amended(effects, fixes, effects.size)

@@ -1,8 +1,9 @@
 // A shift's log, told again as if she'd had some habits. The time that they take is left out.
-import ./events { Event, Remedy }
+import ./events { Remedy, with_its_walk }
 import ./habits { Habit, Misses, find_misses }
 import ./sesame { Effect }
 import ./shift { Entry, Shift }
+import ./things { Handle }
 
 pub type Rerun {
   pub readonly habits: List<Habit>,
@@ -14,13 +15,9 @@ pub type Rerun {
 
 spec fn done_for(steps: [Remedy], count: Int) -> [Effect] {
   if count <= 0 or count > steps.size { return [] }
-  door = Effect.touch(:hands, :handle(:storeroom))
-  done_for(steps, count - 1) + match steps[count - 1] {
-    :wash_hands => [Effect.clean(:hands, :soap)]
-    :wash_tray(tray) => [Effect.clean(:tray(tray), :soap), :clean(:hands, :soap)]
-    :change_cloth => [door, :fresh_cloth, door]
-    :scrub(surface) => [Effect.clean(surface, :soap)]
-  }
+  step = steps[count - 1]
+  door: Handle? = if step is :change_cloth { :storeroom } else { none }
+  done_for(steps, count - 1) + with_its_walk(step, door)
 }
 
 // The log's first `count` entries, in order, with each miss's steps just before it. Only a wipe of
@@ -60,15 +57,13 @@ pub fn Rerun.new(shift: Shift, habits: [Habit]) -> Rerun {
   Rerun { habits, misses, effects, counts }
 }
 
-// She pulls the storeroom door on her way to the linen, and again on her way back.
+// Only the linen is behind a door, since each step starts from the main kitchen.
 fn effects_of(steps: [Remedy]) -> List<Effect> {
   claim result == done_for(steps, steps.size)
 
-  pull = Event.pulled(:handle(:storeroom)).effect()
   var all = List<Effect>()
   for step in steps {
-    done = step.events().map(event => event.effect())
-    all += if step is :change_cloth { [pull] + done + [pull] } else { done }
+    all += step.effects(if step is :change_cloth { :storeroom } else { none })
   }
 
   all
