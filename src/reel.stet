@@ -81,7 +81,7 @@ pub fn Reel.new(rules: Rules, effects: [Effect]) -> Reel {
 }
 
 // The specks on a thing once the first `count` effects have been replayed with the fixes.
-pub spec fn specks_with(rules: Rules, effects: [Effect], fixes: [Fix], probe: Probe) -> Int {
+pub spec fn specks_with_fixes(rules: Rules, effects: [Effect], fixes: [Fix], probe: Probe) -> Int {
   replayed = amended(effects, fixes, probe.count)
   specks(rules, replayed, replayed.size, probe.thing)
 }
@@ -128,8 +128,9 @@ pub fn Reel.readings(self, fixes: [Fix], probes: [Probe]) -> List<Size> {
   require every i in 1..probes.size { probes[i - 1].count <= probes[i].count }
   require every probe in probes { probe.count <= @effects.size }
 
-  claim result.size == probes.size
-    and every i, probe in probes { result[i] == specks_with(@rules, @effects, fixes, probe) }
+  claim result.size == probes.size and every i, probe in probes {
+    result[i] == specks_with_fixes(@rules, @effects, fixes, probe)
+  }
 
   start = min(fixes.map(fix => fix.before).min() else @effects.size, @effects.size)
   proof unchanged_until_a_fix(@effects, fixes, start)
@@ -137,8 +138,9 @@ pub fn Reel.readings(self, fixes: [Fix], probes: [Probe]) -> List<Size> {
   for taken, probe in probes {
     invariant done == if taken == 0 { start } else { max(start, probes[taken - 1].count) }
     invariant are_after(amounts, @rules, amended(@effects, fixes, done))
-    invariant found.size == taken
-      and every i in 0..taken { found[i] == specks_with(@rules, @effects, fixes, probes[i]) }
+    invariant found.size == taken and every i in 0..taken {
+      found[i] == specks_with_fixes(@rules, @effects, fixes, probes[i])
+    }
 
     while done < probe.count {
       @play(edit amounts, fixes, done)

@@ -3,8 +3,9 @@ import ./chains { Chain, is_unbroken }
 import ./chores
 import ./events { Remedy }
 import ./fixes { Fix, Search, Suggestion, are_in_order, keeps_clean }
+import ./harm
 import ./lesson { Limit }
-import ./reel { Reel, specks_with }
+import ./reel { Reel, specks_with_fixes }
 import ./rules { Rules }
 import ./sesame { Effect, Probe, specks }
 import ./shift { Scene, Serving, Shift }
@@ -25,12 +26,6 @@ pub fn Outcome.is_affected(self, limit: Limit) -> Bool {
   claim result == (@amount >= limit + 1 and @serving.order.recipe is :plain | :allergy)
 
   @has_stray_sesame() and @amount > limit
-}
-
-// A dish is harmed if it goes over the limit, or if it was clean and gets any sesame at all.
-pub fn is_harmed(served: Outcome, replayed: Outcome, limit: Limit) -> Bool {
-  (replayed.is_affected(limit) and not served.is_affected(limit))
-    or (replayed.has_stray_sesame() and not served.has_stray_sesame())
 }
 
 pub type Review {
@@ -90,7 +85,7 @@ pub data Findings { routes: List<Chain>, suggestions: List<Suggestion> }
 spec fn Review.harms_no_dish(self, fixes: [Fix]) -> Bool {
   every served in @outcomes {
     moment = Probe { thing: served.serving.plate, count: served.serving.count }
-    replayed = specks_with(@rules, @effects, fixes, moment)
+    replayed = specks_with_fixes(@rules, @effects, fixes, moment)
     served.serving.order.recipe is :sesame
       or (if served.amount == 0 { replayed == 0 })
         and (if served.amount <= @limit { replayed <= @limit })
@@ -167,12 +162,7 @@ fn Review.is_harmless(self, whole: Reel, fixes: [Fix]) -> Bool {
 
   at_risk = @outcomes.filter(served => not served.is_affected(@limit))
   probes = at_risk.map(served => Probe { thing: served.serving.plate, count: served.serving.count })
-  amounts = whole.readings(fixes, probes)
-  for i, served in at_risk {
-    if is_harmed(served, Outcome { ..served, amount: amounts[i] }, @limit) { return false }
-  }
-
-  true
+  harm.spares_all(at_risk, whole.readings(fixes, probes), @limit)
 }
 
 // Each remedy that she could have gone off to do, between each two chores. A walk touches nothing,

@@ -12,7 +12,7 @@ import ./palette { run }
 import ./picture { Picture }
 import ./review { Findings, Outcome, Review }
 import ./sesame
-import ./trials { Trial, specks_with }
+import ./trials { Trial, specks_with_habits }
 import ./words
 
 const frame_time = 100ms
@@ -49,10 +49,10 @@ pub fn Rewind.new(review: Review, dish: Size, recommended: Trial) -> Rewind {
   // With no fix, it's given the recommended habits if they'd have helped, and their own figure.
   claim (result.lessening is not none)
     == (result.fixes.suggestions.is_empty()
-      and specks_with(review, recommended.habits, served.serving) < served.amount)
+      and specks_with_habits(review, recommended.habits, served.serving) < served.amount)
   claim if result.lessening is some(told) {
     told.habits == recommended.habits
-      and told.amount == specks_with(review, told.habits, served.serving)
+      and told.amount == specks_with_habits(review, told.habits, served.serving)
   }
 
   outcome = review.outcomes[dish]

@@ -1,8 +1,9 @@
 // What each set of habits would have done to a shift's dishes, and which set to recommend.
 import ./habits { Habit, all_sets, find_misses }
+import ./harm
 import ./lesson { Limit }
 import ./rerun { Rerun, retold }
-import ./review { Outcome, Review, is_harmed }
+import ./review { Outcome, Review }
 import ./sesame { Probe, specks }
 import ./shift { Serving }
 
@@ -10,7 +11,7 @@ import ./shift { Serving }
 pub type Trial { pub readonly habits: List<Habit>, pub readonly outcomes: List<Outcome> }
 
 // The specks on a dish as it goes out, in the review's shift and rules, with just these habits.
-pub spec fn specks_with(review: Review, habits: [Habit], serving: Serving) -> Int {
+pub spec fn specks_with_habits(review: Review, habits: [Habit], serving: Serving) -> Int {
   log = review.shift.log
   misses = find_misses(review.shift.scenes, habits)
   moment = retold(log, habits, misses, serving.count).size
@@ -21,7 +22,7 @@ pub spec fn specks_with(review: Review, habits: [Habit], serving: Serving) -> In
 pub spec fn Trial.is_replay_of(self, review: Review) -> Bool {
   @outcomes.size == review.outcomes.size and every i, served in review.outcomes {
     @outcomes[i].serving == served.serving
-      and @outcomes[i].amount == specks_with(review, @habits, served.serving)
+      and @outcomes[i].amount == specks_with_habits(review, @habits, served.serving)
   }
 }
 
@@ -39,16 +40,7 @@ pub fn Trial.new(review: Review, habits: [Habit]) -> Trial {
 }
 
 fn Trial.is_harmless(self, review: Review) -> Bool {
-  require @outcomes.size == review.outcomes.size
-
-  claim result
-    == every i, served in review.outcomes { not is_harmed(served, @outcomes[i], review.limit) }
-
-  for i, served in review.outcomes {
-    if is_harmed(served, @outcomes[i], review.limit) { return false }
-  }
-
-  true
+  harm.spares_all(review.outcomes, @outcomes.map(outcome => outcome.amount), review.limit)
 }
 
 // The lowest is the best.
@@ -69,14 +61,14 @@ pub fn recommend(review: Review) -> Trial {
   // Recommended habits never put sesame in a dish that was clean.
   claim every served in review.outcomes {
     if served.amount == 0 and served.serving.order.recipe is not :sesame {
-      specks_with(review, result.habits, served.serving) == 0
+      specks_with_habits(review, result.habits, served.serving) == 0
     }
   }
 
   // Nor do they take a dish over the limit that wasn't over it.
   claim every served in review.outcomes {
     if served.amount <= review.limit and served.serving.order.recipe is not :sesame {
-      specks_with(review, result.habits, served.serving) <= review.limit
+      specks_with_habits(review, result.habits, served.serving) <= review.limit
     }
   }
 

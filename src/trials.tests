@@ -80,21 +80,6 @@ test "allergy dishes come first, then dishes, specks, the count of habits and th
   for i in 1..ranks.size { expect ranks[i - 1] < ranks[i] }
 }
 
-test "with a limit, a dish may gain specks only if it had some, and doesn't go over" {
-  serving = Case.hasty.shift().servings[1]
-  for (before, after, is_harm) in [
-    (0, 0, false),
-    (0, 1, true),
-    (1, 10, false),
-    (1, 11, true),
-    (10, 11, true),
-    (11, 12, false),
-  ] {
-    (served, replayed) = (Outcome { serving, amount: before }, Outcome { serving, amount: after })
-    expect is_harmed(served, replayed, 10) == is_harm
-  }
-}
-
 test "specks that are within the limit don't count in the choice" {
   expect trial_with([10, 10, 10], []).rank(10) < trial_with([0, 0, 0], [1]).rank(10)
   expect trial_with([11, 10, 10], [2]).rank(10) < trial_with([12, 0, 0], [1]).rank(10)
