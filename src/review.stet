@@ -1,16 +1,13 @@
 // What a finished shift did to its dishes.
 import ./chains { Chain, is_unbroken }
-import ./chores
-import ./events { Remedy }
+import ./chances { find_chances, was_possible }
 import ./fixes { Fix, Search, Suggestion, are_in_order, keeps_clean }
 import ./harm
 import ./lesson { Limit }
 import ./reel { Reel, specks_with_fixes }
 import ./rules { Rules }
 import ./sesame { Effect, Probe, specks }
-import ./shift { Scene, Serving, Shift }
-import ./things { Thing }
-import ./ways
+import ./shift { Serving, Shift }
 
 pub data Outcome { serving: Serving, amount: Size }
 
@@ -107,18 +104,6 @@ pub spec fn Review.explains(
     }
 }
 
-spec fn Review.was_possible(self, fix: Fix) -> Bool {
-  any scene in @shift.scenes {
-    scene.count == fix.before
-      and scene.kitchen.clock == fix.time
-      and chores.is_free_for(scene.kitchen, fix.remedy)
-      and ways.find(scene.kitchen.spot, fix.remedy) is some(way)
-      and way.door == fix.door
-      and (fix.remedy is not :scrub(:counter(counter))
-        or ways.beats_the_cook(scene.kitchen, counter))
-  }
-}
-
 pub fn Review.investigate(self, serving: Serving) -> Findings {
   require serving.count <= @effects.size
 
@@ -140,12 +125,12 @@ pub fn Review.investigate(self, serving: Serving) -> Findings {
   claim every suggestion in result.suggestions {
     suggestion.size > 0
       and are_in_order(suggestion)
-      and every fix in suggestion { @was_possible(fix) }
+      and every fix in suggestion { was_possible(@shift, fix) }
   }
 
   effects = @effects[..serving.count]
   played = Reel.new(@rules, effects)
-  found = Search { reel: played, plate: serving.plate, chances: @chances() }.suggestions()
+  found = Search { reel: played, plate: serving.plate, chances: find_chances(@shift) }.suggestions()
   whole = Reel.new(@rules, @effects)
   Findings {
     routes: chains.trace_back(@rules, effects, serving.plate)
@@ -163,44 +148,4 @@ fn Review.is_harmless(self, whole: Reel, fixes: [Fix]) -> Bool {
   at_risk = @outcomes.filter(served => not served.is_affected(@limit))
   probes = at_risk.map(served => Probe { thing: served.serving.plate, count: served.serving.count })
   harm.spares_all(at_risk, whole.readings(fixes, probes), @limit)
-}
-
-// Each remedy that she could have gone off to do, between each two chores. A walk touches nothing,
-// so only the last step from which she could have gone counts.
-fn Review.chances(self) -> List<Fix> {
-  claim every fix in result { @was_possible(fix) }
-
-  var found = List<Fix>()
-  for index, scene in @shift.scenes {
-    for remedy in ways.remedies {
-      fix = @chance(scene, remedy) else continue
-      can_wait = @shift.scenes.get(index + 1) is some(next)
-        and next.count == scene.count
-        and @chance(next, remedy) is not none
-      if not can_wait { found.push(fix) }
-    }
-  }
-
-  found
-}
-
-fn Review.chance(self, scene: Scene, remedy: Remedy) -> Fix? {
-  if not chores.allows(scene.kitchen, remedy) { return none }
-  if remedy is :scrub(:counter(counter)) and not ways.beats_the_cook(scene.kitchen, counter) {
-    return none
-  }
-
-  way = try ways.find(scene.kitchen.spot, remedy)
-
-  // If she's about to go through that door anyway, her chance is on the other side.
-  if way.door is some(door) and @next_handled(scene) == some(:handle(door)) { return none }
-  Fix { remedy, before: scene.count, time: scene.kitchen.clock, door: way.door }
-}
-
-fn Review.next_handled(self, scene: Scene) -> Thing? {
-  for effect in @effects[scene.count..] {
-    if effect is :touch(:hands, thing) { return thing }
-  }
-
-  none
 }

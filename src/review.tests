@@ -1,7 +1,5 @@
-import ./floor
-import ./kitchen { Kitchen }
+import ./chores
 import ./lesson
-import ./things { Tray }
 import ./testing/lessons { lesson_with, no_sesame, soap_at }
 import ./testing/rounds { Errand, careful, careless, nearly_careful, with_detours, work }
 
@@ -60,26 +58,4 @@ test "with the built-in rules, a careful shift has nothing to answer for" {
   expect review.outcomes.map(outcome => outcome.amount > 0)
     == review.outcomes.map(outcome => outcome.serving.order.recipe is :sesame)
   expect review.outcomes.size == 11 and review.shift.orders_waiting() == 1
-}
-
-test "every remedy that she could really use is open to the search" {
-  chances = Review.new(lesson.standard.rules, work(careful)).chances()
-  kitchen = Kitchen { tray: each(none, some(Tray.red), some(Tray.blue)) }
-  for spot in floor.spots {
-    for command in [chores.Command.work, :scrub] {
-      chore = chores.choose(Kitchen { ..kitchen, spot }, command) catch _ { continue }
-      if chore is :remedy(remedy) { expect chances.any(fix => fix.remedy == remedy) }
-    }
-  }
-}
-
-test "if she's going into the storeroom anyway, her chance to change the cloth is inside" {
-  worked = work([(:prep, :wipe), (:rack, :wait), (:pass, :wipe)])
-  chances = Review.new(lesson.standard.rules, worked).chances()
-  doors = chances
-    .filter(fix => fix.remedy is :change_cloth)
-    .map(fix => (worked.log.get(fix.before)?.event, fix.door))
-  expect doors.has((some(:pulled(:handle(:storeroom))), none))
-  expect not doors.has((some(:pulled(:handle(:storeroom))), some(:storeroom)))
-  expect doors.has((some(:gripped_cloth), some(:storeroom)))
 }
