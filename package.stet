@@ -8,7 +8,7 @@ limits src/main.stet
   // The sesame stays hidden during the shift, since only the review can work out where it is.
   only src/review, src/chains, src/film, src/rewind may use src/sesame.replay, src/sesame.history
   only src/trials may use src/sesame.readings
-  only src/review may use src/reel.Reel.new
-  only src/review, src/fixes may use src/chains.trace_back, src/chains.heaviest
-  only src/review may use src/fixes.Search.suggestions
+  only src/investigation may use src/reel.Reel.new
+  only src/investigation, src/fixes may use src/chains.trace_back, src/chains.heaviest
+  only src/investigation may use src/fixes.Search.suggestions
   only src/view may use src/review.Review.new

@@ -1,4 +1,5 @@
 // The films of the whole shift, of a fix and of habits.
+import ./investigation { investigate }
 import ./lesson
 import ./testing/cases { Case }
 import ./testing/lessons { lesson_with, no_sesame }
@@ -49,7 +50,8 @@ test "at its end, a film has the last tally, and can be stepped back or started 
 
 test "the film of a suggestion makes each of its changes in its turn, and ends clean" {
   review = Review.new(lesson.standard.rules, work(careless))
-  [first, changes] = review.investigate(review.shift.servings[5]).suggestions else panic("two ways")
+  [first, changes] =
+    investigate(review, review.shift.servings[5]).suggestions else panic("two ways")
   expect changes.size == 5
 
   var player = after_round(careless)

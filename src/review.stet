@@ -1,12 +1,7 @@
 // What a finished shift did to its dishes.
-import ./chains { Chain, is_unbroken }
-import ./chances { find_chances, was_possible }
-import ./fixes { Fix, Search, Suggestion, are_in_order, keeps_clean }
-import ./harm
 import ./lesson { Limit }
-import ./reel { Reel, specks_with_fixes }
 import ./rules { Rules }
-import ./sesame { Effect, Probe, specks }
+import ./sesame { Effect, specks }
 import ./shift { Serving, Shift }
 
 pub data Outcome { serving: Serving, amount: Size }
@@ -43,7 +38,7 @@ pub type Review {
       and @outcomes[i].amount == specks_served(@rules, @effects, serving)
   }
 
-spec fn specks_served(rules: Rules, effects: [Effect], serving: Serving) -> Int {
+pub spec fn specks_served(rules: Rules, effects: [Effect], serving: Serving) -> Int {
   if serving.count > effects.size { return 0 }
   specks(rules, effects[..serving.count], serving.count, serving.plate)
 }
@@ -72,80 +67,4 @@ fn judge(rules: Rules, effects: [Effect], serving: Serving) -> Outcome {
 // The first scene that comes after this entry of the log.
 pub fn Review.scene_after(self, entry: Size) -> Size {
   @shift.scenes.partition_point(scene => scene.count <= entry)
-}
-
-// How sesame reached one plate, heaviest route first, and what would have stopped it.
-pub data Findings { routes: List<Chain>, suggestions: List<Suggestion> }
-
-// With these fixes in the whole shift, each sesame-free dish that was clean still is, and each that
-// wasn't over the limit still isn't.
-spec fn Review.harms_no_dish(self, fixes: [Fix]) -> Bool {
-  every served in @outcomes {
-    moment = Probe { thing: served.serving.plate, count: served.serving.count }
-    replayed = specks_with_fixes(@rules, @effects, fixes, moment)
-    served.serving.order.recipe is :sesame
-      or (if served.amount == 0 { replayed == 0 })
-        and (if served.amount <= @limit { replayed <= @limit })
-  }
-}
-
-pub spec fn Review.explains(
-  self,
-  serving: Serving,
-  routes: [Chain],
-  suggestions: [Suggestion],
-) -> Bool {
-  if serving.count > @effects.size { return false }
-  effects = @effects[..serving.count]
-  routes.is_empty() == (specks_served(@rules, @effects, serving) == 0)
-    and (every route in routes { is_unbroken(@rules, effects, serving.plate, route) })
-    and every suggestion in suggestions {
-      keeps_clean(@rules, effects, suggestion, serving.plate) and @harms_no_dish(suggestion)
-    }
-}
-
-pub fn Review.investigate(self, serving: Serving) -> Findings {
-  require serving.count <= @effects.size
-
-  claim @explains(serving, result.routes, result.suggestions)
-
-  // By the kitchen's clock, each route only goes back in time. The heaviest comes first.
-  claim every route in result.routes {
-    every i in 1..route.size {
-      @shift.log[route[i].since].time <= @shift.log[route[i - 1].since].time
-    }
-  }
-
-  claim every i in 1..result.routes.size {
-    result.routes[i - 1][0].remaining >= result.routes[i][0].remaining
-  }
-
-  // She's never told to do something at a moment when her hands were full, or to scrub a counter
-  // that she couldn't reach in time. Each replay has the door that's on her way.
-  claim every suggestion in result.suggestions {
-    suggestion.size > 0
-      and are_in_order(suggestion)
-      and every fix in suggestion { was_possible(@shift, fix) }
-  }
-
-  effects = @effects[..serving.count]
-  played = Reel.new(@rules, effects)
-  found = Search { reel: played, plate: serving.plate, chances: find_chances(@shift) }.suggestions()
-  whole = Reel.new(@rules, @effects)
-  Findings {
-    routes: chains.trace_back(@rules, effects, serving.plate)
-      .sorted_by(route => -route[0].remaining),
-    suggestions: found.filter(fixes => @is_harmless(whole, fixes)),
-  }
-}
-
-// Cleaning harms no dish, but pulling the storeroom door for a fresh cloth can.
-fn Review.is_harmless(self, whole: Reel, fixes: [Fix]) -> Bool {
-  proved require identical(whole.rules, @rules) and whole.effects == @effects
-
-  claim result == @harms_no_dish(fixes)
-
-  at_risk = @outcomes.filter(served => not served.is_affected(@limit))
-  probes = at_risk.map(served => Probe { thing: served.serving.plate, count: served.serving.count })
-  harm.spares_all(at_risk, whole.readings(fixes, probes), @limit)
 }

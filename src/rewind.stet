@@ -7,10 +7,11 @@ import ./fix_list { FixList }
 import ./fixes { Fix }
 import ./floor { Spot }
 import ./habits { Habit }
+import ./investigation { Findings, explains, investigate }
 import ./lesson { Limit }
 import ./palette { run }
 import ./picture { Picture }
-import ./review { Findings, Outcome, Review }
+import ./review { Outcome, Review }
 import ./sesame
 import ./trials { Trial, specks_with_habits }
 import ./words
@@ -44,7 +45,7 @@ pub fn Rewind.new(review: Review, dish: Size, recommended: Trial) -> Rewind {
   // The screen is given whole routes, and whole suggestions.
   spec served = review.outcomes[dish]
   claim result.outcome == served
-  claim review.explains(served.serving, result.routes, result.fixes.suggestions)
+  claim explains(review, served.serving, result.routes, result.fixes.suggestions)
 
   // With no fix, it's given the recommended habits if they'd have helped, and their own figure.
   claim (result.lessening is not none)
@@ -56,7 +57,7 @@ pub fn Rewind.new(review: Review, dish: Size, recommended: Trial) -> Rewind {
   }
 
   outcome = review.outcomes[dish]
-  Findings { routes, suggestions } = review.investigate(outcome.serving)
+  Findings { routes, suggestions } = investigate(review, outcome.serving)
   amount = recommended.outcomes[dish].amount
   lessening: Lessening? = if suggestions.is_empty() and amount < outcome.amount {
     Lessening { habits: recommended.habits, amount }

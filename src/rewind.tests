@@ -48,7 +48,7 @@ test "the rewind tells each contact of each route, with its time and its specks"
   round = each(careless, nearly_careful)
   review = Review.new(lesson.standard.rules, work(round))
   row = each(2, 11)
-  routes = review.investigate(review.shift.servings[row]).routes
+  routes = investigate(review, review.shift.servings[row]).routes
   expect routes.size > 1
 
   var player = after_round(round)
