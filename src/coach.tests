@@ -31,7 +31,7 @@ fn Practice.finish(edit self, keys: Size = 1) {
 }
 
 fn Practice.affected(self) -> Size {
-  Review.new(lesson.standard.rules, @worked).outcomes.count(outcome => outcome.has_stray_sesame())
+  Review.new(lesson.standard, @worked).outcomes.count(outcome => outcome.has_stray_sesame())
 }
 
 const one_and_three: List<Habit> = [:wash_for_dishes, :wipe_pass_cleanly]

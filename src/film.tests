@@ -49,7 +49,7 @@ test "at its end, a film has the last tally, and can be stepped back or started 
 }
 
 test "the film of a suggestion makes each of its changes in its turn, and ends clean" {
-  review = Review.new(lesson.standard.rules, work(careless))
+  review = Review.new(lesson.standard, work(careless))
   [first, changes] =
     investigate(review, review.shift.servings[5]).suggestions else panic("two ways")
   expect changes.size == 5

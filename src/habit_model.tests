@@ -90,11 +90,11 @@ fn Model.amounts(self, rules: Rules) -> List<Size> {
 }
 
 fn check(round: [Errand], habits: [Habit], cleaning: Percent) {
-  (rules, worked) = (lesson_with(cleaning_at(cleaning)).rules, work(round))
+  (loaded, worked) = (lesson_with(cleaning_at(cleaning)), work(round))
   expected = modeled(worked, habits)
   expect Rerun.new(worked, habits).effects == expected.effects
-  expect Trial.new(Review.new(rules, worked), habits).outcomes.map(outcome => outcome.amount)
-    == expected.amounts(rules)
+  expect Trial.new(Review.new(loaded, worked), habits).outcomes.map(outcome => outcome.amount)
+    == expected.amounts(loaded.rules)
   for habit in Habit.all {
     expect count_misses(worked.scenes, habit) == modeled(worked, [habit]).misses
   }
@@ -128,7 +128,8 @@ test "the recommendation is what's left when the sets are sifted by each rule in
     round = careful + detours.first_items(3).map(((_, errand)) => errand)
   }
 
-  (rules, worked) = (lesson_with(cleaning_at(cleaning else 100)).rules, work(round))
+  changes = cleaning_at(cleaning else 100)
+  (rules, worked) = (lesson_with(changes).rules, work(round))
   recipes = worked.servings.map(serving => serving.order.recipe)
   plain = List.filled_by(recipes.size, i => i).filter(i => recipes[i] is not :sesame)
   served = modeled(worked, []).amounts(rules)
@@ -153,6 +154,7 @@ test "the recommendation is what's left when the sets are sifted by each rule in
         .map(i => left[i])
     }
 
-    expect left.map(((habits, _)) => habits) == [recommend(Review.new(rules, worked, limit)).habits]
+    review = Review.new(lesson_with(changes + ["limit {limit} specks"]), worked)
+    expect left.map(((habits, _)) => habits) == [recommend(review).habits]
   }
 }

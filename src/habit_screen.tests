@@ -33,7 +33,7 @@ test "the specks that are shown are those of the habits that are ticked" {
     expect row.contains("recommended") == (habit.number is 1 | 3)
   }
 
-  review = Review.new(loaded.rules, Case.hasty.shift(loaded))
+  review = Review.new(loaded, Case.hasty.shift(loaded))
   replayed = Trial.new(review, habits).outcomes
   var rows = dish_rows(screen)
   for i, served in review.outcomes {

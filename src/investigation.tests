@@ -4,7 +4,7 @@ import ./testing/lessons { lesson_with, no_sesame, soap_at }
 import ./testing/rounds { Errand, careless, nearly_careful, with_detours, work }
 
 fn findings_for(round: [Errand], changes: [Text] = []) -> List<Findings> {
-  review = Review.new(lesson_with(changes).rules, work(round))
+  review = Review.new(lesson_with(changes), work(round))
   review.outcomes
     .filter(outcome => outcome.has_stray_sesame())
     .map(outcome => investigate(review, outcome.serving))
@@ -27,7 +27,7 @@ test "with the built-in rules, each affected plate has a fix that she was free t
   detours: List<(u8, Errand)>,
 ) {
   worked = work(with_detours(detours))
-  review = Review.new(lesson.standard.rules, worked)
+  review = Review.new(lesson.standard, worked)
   for outcome in review.outcomes.filter(judged => judged.has_stray_sesame()) {
     suggestions = investigate(review, outcome.serving).suggestions
     expect not suggestions.is_empty()

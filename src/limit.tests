@@ -165,7 +165,7 @@ test "on any shift, the limit changes each dish's mark and the counts, but never
   set_time_limit(120s)
   changes = washer_at(washer else 100) + ["shift 5 minutes"]
   (round, unlimited) = (with_detours(detours), lesson_with(changes))
-  amounts = Review.new(unlimited.rules, rounds.work(round, unlimited.service)).outcomes
+  amounts = Review.new(unlimited, rounds.work(round, unlimited.service)).outcomes
     .filter(outcome => outcome.serving.order.recipe is not :sesame)
     .map(outcome => outcome.amount)
 

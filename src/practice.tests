@@ -200,7 +200,7 @@ test "over any run of shifts, a practiced habit is dropped only if she unticks i
   _ = player.press("\r")
   for round in rounds.first_items(4) {
     _ = player.work(round.work.keys())
-    review = Review.new(lesson.standard.rules, round.work.shift())
+    review = Review.new(lesson.standard, round.work.shift())
     recommended = recommend(review).habits
     var ticked = Habit.all.filter(habit => practiced.has(habit) or recommended.has(habit))
     opened = player.press("h")

@@ -1,5 +1,5 @@
 // What a finished shift did to its dishes.
-import ./lesson { Limit }
+import ./lesson { Lesson, Limit }
 import ./rules { Rules }
 import ./sesame { Effect, specks }
 import ./shift { Serving, Shift }
@@ -43,19 +43,21 @@ pub spec fn specks_served(rules: Rules, effects: [Effect], serving: Serving) -> 
   specks(rules, effects[..serving.count], serving.count, serving.plate)
 }
 
-pub fn Review.new(rules: Rules, shift: Shift, limit: Limit = 0) -> Review {
-  claim identical(result.rules, rules) and identical(result.shift, shift) and result.limit == limit
+pub fn Review.new(lesson: Lesson, shift: Shift) -> Review {
+  claim identical(result.rules, lesson.rules) and result.limit == lesson.limit
+  claim identical(result.shift, shift)
 
   // If even one speck over the limit reached a guest who's allergic, she's told.
   claim every i, serving in shift.servings {
-    if serving.order.recipe is :allergy and specks_served(rules, result.effects, serving) > limit {
+    if serving.order.recipe is :allergy
+        and specks_served(lesson.rules, result.effects, serving) > lesson.limit {
       result.outcomes[i].is_affected(result.limit)
     }
   }
 
   effects = shift.effects()
-  outcomes = shift.servings.map(serving => judge(rules, effects, serving))
-  Review { rules, limit, shift, effects, outcomes }
+  outcomes = shift.servings.map(serving => judge(lesson.rules, effects, serving))
+  Review { rules: lesson.rules, limit: lesson.limit, shift, effects, outcomes }
 }
 
 fn judge(rules: Rules, effects: [Effect], serving: Serving) -> Outcome {

@@ -46,7 +46,7 @@ test "a plate that wasn't affected has no rewind" {
 
 test "the rewind tells each contact of each route, with its time and its specks" {
   round = each(careless, nearly_careful)
-  review = Review.new(lesson.standard.rules, work(round))
+  review = Review.new(lesson.standard, work(round))
   row = each(2, 11)
   routes = investigate(review, review.shift.servings[row]).routes
   expect routes.size > 1

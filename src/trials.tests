@@ -3,7 +3,7 @@ import ./testing/lessons { lesson_with, no_sesame, slow_orders, weak_washer }
 
 fn review_of(case: Case, changes: [Text] = []) -> Review {
   loaded = lesson_with(changes)
-  Review.new(loaded.rules, case.shift(loaded), loaded.limit)
+  Review.new(loaded, case.shift(loaded))
 }
 
 fn numbered(numbers: [Int]) -> List<Habit> { numbers.map(number => Habit.all[number - 1]) }

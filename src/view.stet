@@ -92,7 +92,7 @@ fn App.finish_shift(edit self) {
 
   if @stage is :working(work, previous) {
     practiced = work.coach?.habits else []
-    review = Review.new(@lesson.rules, work.shift, @lesson.limit)
+    review = Review.new(@lesson, work.shift)
     @stage = :reviewing(Debrief.new(review, practiced, previous))
   }
 }
