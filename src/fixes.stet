@@ -104,13 +104,15 @@ fn Search.specks_left(self, fixes: [Fix]) -> Size {
   @reel.readings(fixes, [Probe { thing: @plate, count: @reel.effects.size }])[0]
 }
 
+// Each leg gets the earliest chance that works, which leaves its carrier the least time to spread
+// sesame to other things.
 fn Search.single_fixes(self) -> List<Suggestion> {
   claim every fixes in result { keeps_clean(@reel.rules, @reel.effects, fixes, @plate) }
   claim every fixes in result { fixes.size == 1 and is_plan(fixes, @chances) }
 
   var found = List<Suggestion>()
   for options in @candidates([]) {
-    for fix in reverse options {
+    for fix in options {
       if @specks_left([fix]) == 0 {
         found.push([fix])
         break
@@ -128,7 +130,9 @@ fn Search.combined_fixes(self) -> Suggestion {
 
   var chosen = List<Fix>()
   for _ in 0..max_rounds {
-    options = @candidates(chosen).flat_map(of_leg => of_leg)
+    // These are latest first, as the legs are, so a tie goes to the chance nearest the plate. That
+    // also catches whatever else has reached its carrier by then.
+    options = @candidates(chosen).flat_map(of_leg => of_leg.reversed())
     best = outermost(options, max_tries_per_round)
         .min_by(fix => @specks_left(with_fix(chosen, fix)))
       else break
@@ -148,20 +152,20 @@ fn with_fix(fixes: [Fix], fix: Fix) -> Suggestion { (fixes + [fix]).sorted_by(on
 // Within one moment, she cleans up before she goes through a door, and so leaves nothing on it.
 fn Fix.turn(self) -> (Size, Size, Bool) { (@before, @time, @door is not none) }
 
-// For each leg of the heaviest chain that `chosen` leaves, the chances to interrupt it, latest
-// first. A chain can have tens of thousands of legs, so each chance looks up its own.
+// For each leg of the heaviest chain that `chosen` leaves, the chances to interrupt it, in time
+// order. A chain can have tens of thousands of legs, so each chance looks up its own.
 fn Search.candidates(self, chosen: [Fix]) -> List<List<Fix>> {
   claim every options in result { are_among(options, @chances) }
 
   chain = chains.heaviest(@reel.rules, amend(@reel.effects, chosen), @plate)
   added = chosen.map(other => (other.turn(), other.effects().size))
   var found = List.filled(chain.size, List<Fix>())
-  for fix in reverse @chances {
+  for fix in @chances {
     // The chain's indexes are those of the amended shift.
     index = fix.before + added.sum(((turn, size)) => if turn <= fix.turn() { size } else { 0 })
     at = chain.partition_point(leg => leg.since >= index)
     leg = chain.get(at) else continue
-    if Fix { ..fix, before: index }.interrupts(leg) and not chosen.has(fix) { found[at].push(fix) }
+    if interrupts(fix.remedy, index, leg) and not chosen.has(fix) { found[at].push(fix) }
   }
 
   found.map(options => outermost(options, max_tries_per_leg))
@@ -173,9 +177,10 @@ fn outermost(fixes: [Fix], limit: Size) -> List<Fix> {
   fixes.first_items(limit / 2) + fixes.last_items(limit / 2)
 }
 
-// Whether this cleans the leg's carrier while it holds the sesame.
-pub fn Fix.interrupts(self, leg: Leg) -> Bool {
-  leg.since < @before <= leg.until and cleans(@remedy, leg.carrier)
+// Whether the remedy, done just before the effect at this index, cleans the leg's carrier while it
+// holds the sesame.
+pub fn interrupts(remedy: Remedy, index: Size, leg: Leg) -> Bool {
+  leg.since < index <= leg.until and cleans(remedy, leg.carrier)
 }
 
 fn cleans(remedy: Remedy, thing: Thing) -> Bool {

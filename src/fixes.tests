@@ -32,6 +32,17 @@ test "each point that would break the chain is a suggestion of its own" {
   expect suggested(effects, everyday) == [[(:wash_hands, 3)], [(:change_cloth, 2)]]
 }
 
+test "of a leg's chances that work alone, the earliest is suggested" {
+  effects = by_hand[..2] + [:fresh_cloth, :fresh_cloth] + by_hand[2..]
+  expect suggested(effects, everyday) == [[(:wash_hands, 2)]]
+}
+
+test "among chances that help equally in a set of fixes, the latest is taken" {
+  by_cloth = dirty_cloth + [:touch(:cloth, :counter(:pass)), :touch(:plate(1), :counter(:pass))]
+  effects = by_hand[..2] + [:fresh_cloth, :fresh_cloth] + by_hand[2..] + by_cloth
+  expect suggested(effects, everyday) == [[(:wash_hands, 4), (:change_cloth, 7)]]
+}
+
 test "a plate that was reached in two ways needs both fixes" {
   effects =
     by_hand + dirty_cloth + [:touch(:cloth, :counter(:pass)), :touch(:plate(1), :counter(:pass))]
@@ -47,9 +58,9 @@ test "a clean plate needs no fix" { expect suggested(dirty_cloth, everyday).is_e
 
 test "a fix breaks a leg only after the sesame arrives, and before it's passed on" {
   leg = Leg { carrier: :hands, giver: :pan(1), amount: 9, remaining: 9, since: 2, until: 4 }
-  breaks = [2, 3, 4, 5].map(before => Fix { remedy: :wash_hands, before, time: 0 }.interrupts(leg))
+  breaks = [2, 3, 4, 5].map(before => interrupts(:wash_hands, before, leg))
   expect breaks == [false, true, true, false]
-  expect not Fix { remedy: :change_cloth, before: 3, time: 0 }.interrupts(leg)
+  expect not interrupts(:change_cloth, 3, leg)
 }
 
 test "each leg's candidates are all the chances that interrupt it, wherever earlier fixes put it" (
@@ -72,10 +83,10 @@ test "each leg's candidates are all the chances that interrupt it, wherever earl
   played = Reel.new(rules, effects)
   found = Search { reel: played, plate: :plate(1), chances }.candidates(chosen)
   expect found == chains.heaviest(rules, amend(effects, chosen), :plate(1)).map(leg => {
-    chances.reversed().filter(fix => {
+    chances.filter(fix => {
       ahead = chosen.filter(other => other.turn() < fix.turn())
       index = amend(effects[..fix.before + 1], ahead).size - 1
-      not chosen.has(fix) and Fix { ..fix, before: index }.interrupts(leg)
+      not chosen.has(fix) and interrupts(fix.remedy, index, leg)
     })
   })
 }

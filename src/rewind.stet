@@ -4,7 +4,7 @@ import extra/tui { Run }
 import ./chains { Chain, Leg }
 import ./film { Film }
 import ./fix_list { FixList }
-import ./fixes { Fix }
+import ./fixes { Fix, interrupts }
 import ./floor { Spot }
 import ./habits { Habit }
 import ./investigation { Findings, explains, investigate }
@@ -241,7 +241,7 @@ fn Rewind.leg_rows(self, review: Review, index: Size, changes: [Fix]) -> List<Li
   leg = @chain()[index]
   style = if index == @leg { palette.followed } else { palette.heat(leg.amount) }
   var rows: List<List<Run>> = [[run(" {words.label(leg.carrier)} ", style)]]
-  if changes.last_where(fix => fix.interrupts(leg)) is some(found) {
+  if changes.last_where(fix => interrupts(fix.remedy, fix.before, leg)) is some(found) {
     rows.push([run(" ✂ {words.clock(found.time)} break here", palette.good)])
   }
 
