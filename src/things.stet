@@ -16,19 +16,26 @@ pub type Thing =
   | counter(Counter)
   | handle(Handle)
 
-// Each thing has a position of its own, for arrays.
-pub const slot_count = 9 + 2 * max_dishes
+// Each thing has a position of its own, for arrays. Each kind's positions follow the last kind's.
+const hands_slot = 0
+const cloth_slot = hands_slot + 1
+const first_tray = cloth_slot + 1
+const first_counter = first_tray + Tray.all.size
+const first_handle = first_counter + Counter.all.size
+const first_pan = first_handle + Handle.all.size
+const first_plate = first_pan + max_dishes
+pub const slot_count = first_plate + max_dishes
 pub type Slot = Int where 0 <= it < slot_count
 
 pub fn Thing.slot(self) -> Slot {
   match self {
-    :hands => 0
-    :cloth => 1
-    :tray(tray) => 2 + Int(tray)
-    :counter(counter) => 4 + Int(counter)
-    :handle(handle) => 6 + Int(handle)
-    :pan(number) => 8 + number
-    :plate(number) => 8 + max_dishes + number
+    :hands => hands_slot
+    :cloth => cloth_slot
+    :tray(tray) => first_tray + Int(tray)
+    :counter(counter) => first_counter + Int(counter)
+    :handle(handle) => first_handle + Int(handle)
+    :pan(number) => first_pan + number - 1
+    :plate(number) => first_plate + number - 1
   }
 }
 
