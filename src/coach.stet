@@ -86,28 +86,3 @@ fn job_with_load(kitchen: Kitchen) -> Chore {
 
   :put_down(:dirty_side)
 }
-
-// The words of the "Next:" line. Only the place to go to is in capitals.
-pub fn Coach.line(self, kitchen: Kitchen) -> Text {
-  Prompt { chore, job } = @prompt(kitchen)
-  reason: Str = if job is some(:wipe(_)) { "wipe the pass" } else { "take clean dishes" }
-  match chore {
-    :take_tray(tray) => "take the {tray.name.upper_ascii()} tray, and keep it with you."
-    :pick_up(:stove) => "clear the pans from the STOVE."
-    :pick_up(:hatch) => "fetch the plates from RETURNS, through the door [+]."
-    :pick_up(_) => "take the dishes from the CLEAN side."
-    :put_down(:rack) => "take the clean pans through the door [+] to the RACK."
-    :put_down(:pass) => "set the clean plates out on the PASS."
-    :put_down(_) => "stack these on the DIRTY side of the washer."
-    :start_washer => "start the WASHER."
-    :open_washer => "open the WASHER."
-    :wipe(:counter(:prep)) => "wipe the PREP counter (c)."
-    :wipe(_) => "wipe the PASS (c)."
-    :remedy(:scrub(_)) => "scrub the PASS (x)."
-    :remedy(:change_cloth) => "get a fresh cloth from the LINEN, before you {reason}."
-    :remedy(_) => "wash your hands and tray at the SINK, before you {reason}."
-    :wait if kitchen.washer is :running(_) => "wait (z) by the WASHER until it stops."
-    :wait => "nothing's urgent, so wait (z)."
-    :step(_) | :open_door(_, _) | :return_tray(_) | :use_gel => panic("that's never a job")
-  }
-}

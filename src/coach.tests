@@ -2,6 +2,7 @@ import random
 import ./chores { Command }
 import ./habits { all_sets, count_misses }
 import ./lesson { Service }
+import ./next_line
 import ./review { Review }
 import ./shift { Shift }
 import ./testing/pupils
@@ -21,7 +22,8 @@ fn Practice.act(edit self, command: Command) {
 // She reads the line again after this many keys, or when she has done what it said.
 fn Practice.follow(edit self, keys: Size) {
   kitchen = @worked.kitchen
-  for command in pupils.commands_to_obey(@coach.line(kitchen), kitchen.spot).first_items(keys) {
+  for command in pupils.commands_to_obey(next_line.in_practice(@coach, kitchen), kitchen.spot)
+      .first_items(keys) {
     @act(command)
   }
 }
@@ -60,7 +62,8 @@ test "she isn't sent to wash just for the pass while a load is in the washer" {
   coach = Coach { habits: one_and_three, hygiene: Hygiene { has_washed_hands: false } }
   messy = Kitchen { tray: :red, pass_mess: max_mess }
   expect coach.prompt(Kitchen { ..messy, washer: :running(30) }).chore is :wait
-  expect coach.line(messy) == "wash your hands and tray at the SINK, before you wipe the pass."
+  expect next_line.in_practice(coach, messy)
+    == "wash your hands and tray at the SINK, before you wipe the pass."
 }
 
 test "whatever she ticks, following the line misses none of it, and keeps up" {

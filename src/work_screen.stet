@@ -5,6 +5,7 @@ import ./chores { Command }
 import ./coach { Coach }
 import ./cook { Need }
 import ./kitchen { Kitchen }
+import ./next_line
 import ./palette { run }
 import ./picture { Picture }
 import ./shift { Shift }
@@ -74,9 +75,11 @@ pub fn Work.show(edit self) {
 
 fn Work.guidance(self) {
   (habits, next): (Text, Text) = match @coach {
-    some(coach) =>
-      ("Practice: {coach.habits.map(habit => habit.label).join(", ")}", coach.line(@shift.kitchen))
-    none => ("", next_job(@shift.kitchen))
+    some(coach) => (
+      "Practice: {coach.habits.map(habit => habit.label).join(", ")}",
+      next_line.in_practice(coach, @shift.kitchen),
+    )
+    none => ("", next_line.in_ordinary_shift(@shift.kitchen))
   }
 
   ui.label(habits, style: palette.muted)
@@ -147,34 +150,4 @@ fn offers(kitchen: Kitchen) -> List<Run> {
   }
 
   runs
-}
-
-// This keeps the dishes moving. It says nothing about hygiene, which is for the helper to judge.
-fn next_job(kitchen: Kitchen) -> Str {
-  if kitchen.dishes_in(:carried).first() is some(dish) {
-    return match chores.destination(dish) {
-      :rack => "take the clean pans through the door [+] to the RACK."
-      :pass => "set the clean plates out on the PASS."
-      else => "stack these on the DIRTY side of the washer."
-    }
-  }
-
-  needs = cook.needs(kitchen)
-  if needs.has(:tidy_prep) { return "wipe the PREP counter." }
-  if needs.has(:tidy_pass) { return "wipe the PASS." }
-  if kitchen.has_dish_in(:at(:clean_side)) { return "put away the dishes on the CLEAN side." }
-  if kitchen.washer is :finished { return "open the WASHER." }
-  if kitchen.washer is :empty and kitchen.has_dish_in(:at(:dirty_side)) {
-    return "start the WASHER."
-  }
-
-  if kitchen.has_dish_in(:at(:stove)) {
-    return "clear the pans from the STOVE. A tray holds more than your hands."
-  }
-
-  if kitchen.has_dish_in(:at(:hatch)) {
-    return "fetch the plates from RETURNS, through the door [+]."
-  }
-
-  "nothing's urgent."
 }

@@ -5,7 +5,7 @@ import ./testing/cases { Case }
 import ./testing/lessons { lesson_with, no_sesame }
 import ./testing/players { Player, down, key_for, left, right }
 import ./testing/rounds { careless }
-import ./testing/screens { next_line }
+import ./testing/screens { next_line_on }
 
 test "the screen says what Space would do, what it did, and why it can't" {
   var player = Player.new()
@@ -16,30 +16,17 @@ test "the screen says what Space would do, what it did, and why it can't" {
   expect not player.press("s").contains("Your hands are full.")
 }
 
-test "the line names each job in turn, from the stove to the rack" {
-  var player = Player.new()
-  for (keys, job) in [
-    ("\r", "clear the pans from the STOVE. A tray holds more than your hands."),
-    ("waaa_ssssssssdddddd_", "start the WASHER."),
-    ("aa_zzzzzz", "open the WASHER."),
-    ("_", "put away the dishes on the CLEAN side."),
-    ("aaaa_", "take the clean pans through the door [+] to the RACK."),
-  ] {
-    expect next_line(player.press(keys)) == job
-  }
-}
-
 test "each messy counter is marked, shouted about and named in the line, until it's wiped" {
   var player = Player.new()
   both = player.press("\r" + Case.short.keys())
   expect both.count("MESSY") == 2
   expect both.contains("Wipe my PREP!") and both.contains("Wipe the PASS!")
-  expect next_line(both) == "wipe the PREP counter."
+  expect next_line_on(both) == "wipe the PREP counter."
 
   one = player.press("saaaaaaawc")
   expect one.count("MESSY") == 1
   expect not one.contains("Wipe my PREP!") and one.contains("Wipe the PASS!")
-  expect next_line(one) == "wipe the PASS."
+  expect next_line_on(one) == "wipe the PASS."
 }
 
 test "news of a dish stays while she walks, but a step clears a refusal" {

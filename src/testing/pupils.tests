@@ -5,7 +5,7 @@ import ../lesson
 import ../shift { Shift }
 import ./players { Player, key_for }
 import ./rounds { way_to }
-import ./screens { next_line }
+import ./screens { next_line_on }
 
 // The walk to the place that's in capitals, and then the key to press there.
 pub fn commands_to_obey(line: Str, spot: Spot) -> List<Command> {
@@ -31,7 +31,7 @@ pub fn commands_to_obey(line: Str, spot: Spot) -> List<Command> {
 pub fn obey(edit player: Player, keys: Size = 1) -> Shift {
   var worked = Shift.new(lesson.standard.service), screen = player.press("")
   while not worked.is_over() {
-    commands = commands_to_obey(next_line(screen), worked.kitchen.spot)
+    commands = commands_to_obey(next_line_on(screen), worked.kitchen.spot)
     for command in commands.first_items(keys) {
       if worked.is_over() { break }
       _ = worked.act(command) catch e { panic("refused: {e}") }

@@ -35,7 +35,7 @@ pub fn side_panel(screen: Str) -> List<Text> {
 }
 
 // What follows "Next: " during a shift.
-pub fn next_line(screen: Str) -> Text {
+pub fn next_line_on(screen: Str) -> Text {
   (_, some(rest)) = screen.cut_text("Next: ") else panic("this isn't the shift")
   rest.cut('\n').0
 }
