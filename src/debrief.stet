@@ -1,6 +1,7 @@
 // After the shift: the list of dishes that went out, from which the replays are opened.
 import extra/term_ui as ui
 import extra/tui { Run }
+import ./dish_table
 import ./film { Film }
 import ./habit_screen { HabitScreen }
 import ./habits { Habit }
@@ -175,44 +176,41 @@ fn pace(review: Review) -> Text {
   "{counts}   Slowest dish: {words.span(longest)}"
 }
 
-const columns = [
-  ui.TableColumn { title: "Time", width: :fixed(9) },
-  ui.TableColumn { title: "Dish", width: :fixed(24) },
-  ui.TableColumn { title: "Guest", width: :fixed(9) },
-  ui.TableColumn { title: "On", width: :fixed(8) },
-  ui.TableColumn { title: "Sesame", width: :fill },
-]
+table Column | heading: ui.TableColumn {
+  plate      | ui.TableColumn { title: "On", width: :fixed(8) }
+  sesame     | ui.TableColumn { title: "Sesame", width: :fill }
+}
+
+const headings: List<ui.TableColumn> =
+  dish_table.headings(dish_width: :fixed(24)) + Column.all.map(column => column.heading)
 
 fn Debrief.dish_list(edit self) {
-  @selected = ui.table_list("dishes", columns, @review.outcomes.size, @selected, (row, column) => {
-    ui.styled_text([cell(@review.outcomes[row], @review.limit, column)], wraps: false)
+  outcomes = @review.outcomes
+  @selected = ui.table_list("dishes", headings, outcomes.size, @selected, (row, position) => {
+    outcome = outcomes[row]
+    dish_table.show_cell(outcome.serving, position, Column.all, column => match column {
+      :plate => [run(words.label(outcome.serving.plate))]
+      :sesame => [mark(outcome, @review.limit)]
+    })
   })
 }
 
-fn cell(outcome: Outcome, limit: Limit, column: Size) -> Run {
+fn mark(outcome: Outcome, limit: Limit) -> Run {
   // A dish is called clean only if it has no sesame at all, and an affected one is in alarm colors.
-  claim if column == 4 {
-    (result.text == "✓ clean")
-        == (outcome.amount == 0 and outcome.serving.order.recipe is not :sesame)
-      and (result.style == palette.alarm) == outcome.is_affected(limit)
-  }
+  claim (result.text == "✓ clean")
+      == (outcome.amount == 0 and outcome.serving.order.recipe is not :sesame)
+    and (result.style == palette.alarm) == outcome.is_affected(limit)
 
   // The limit never hides sesame. A dish that's within it still has its specks shown.
-  claim if column == 4
-      and 0 < outcome.amount <= limit
-      and outcome.serving.order.recipe is not :sesame {
+  claim if 0 < outcome.amount <= limit and outcome.serving.order.recipe is not :sesame {
     result.text == "~ {words.specks(outcome.amount)}"
   }
 
-  order = outcome.serving.order
-  match column {
-    0 => run(words.clock(outcome.serving.time))
-    1 => run(order.dish)
-    2 => run(if order.recipe is :allergy { "allergic" } else { "" })
-    3 => run(words.label(outcome.serving.plate))
-    _ if order.recipe is :sesame => run("in the recipe", palette.muted)
-    _ if outcome.is_affected(limit) => run("✗ {words.specks(outcome.amount)}", palette.alarm)
-    _ if outcome.has_stray_sesame() => run("~ {words.specks(outcome.amount)}")
-    else => run("✓ clean", palette.good)
+  if outcome.serving.order.recipe is :sesame { return run("in the recipe", palette.muted) }
+  if outcome.is_affected(limit) {
+    return run("✗ {words.specks(outcome.amount)}", palette.alarm)
   }
+
+  if outcome.has_stray_sesame() { return run("~ {words.specks(outcome.amount)}") }
+  run("✓ clean", palette.good)
 }

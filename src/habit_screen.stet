@@ -1,6 +1,7 @@
 // After the shift: the habits to tick, and what the ticked ones would have done to each dish.
 import extra/term_ui as ui
 import extra/tui { Run, Style }
+import ./dish_table
 import ./habits { Habit, count_misses }
 import ./lesson { Limit }
 import ./palette { run }
@@ -94,13 +95,13 @@ fn HabitScreen.habit_row(self, habit: Habit, title_columns: Size) {
   })
 }
 
-const columns = [
-  ui.TableColumn { title: "Time", width: :fixed(9) },
-  ui.TableColumn { title: "Dish", width: :fill },
-  ui.TableColumn { title: "Guest", width: :fixed(9) },
-  ui.TableColumn { title: "As served  ", width: :fit },
-  ui.TableColumn { title: "With ticked habits", width: :fit },
-]
+table Column  | heading: ui.TableColumn {
+  as_served   | ui.TableColumn { title: "As served  ", width: :fit }
+  with_habits | ui.TableColumn { title: "With ticked habits", width: :fit }
+}
+
+const headings: List<ui.TableColumn> =
+  dish_table.headings(dish_width: :fill) + Column.all.map(column => column.heading)
 
 fn HabitScreen.dish_list(edit self, review: Review) {
   var rows = List<Size>()
@@ -108,27 +109,18 @@ fn HabitScreen.dish_list(edit self, review: Review) {
     if outcome.serving.order.recipe is not :sesame { rows.push(row) }
   }
 
-  @selected = ui.table_list("habit dishes", columns, rows.size, @selected, (row, column) => {
-    ui.styled_text(
-      cell(review.outcomes[rows[row]], @trial.outcomes[rows[row]], review.limit, column),
-      wraps: false,
-    )
+  @selected = ui.table_list("habit dishes", headings, rows.size, @selected, (row, position) => {
+    served = review.outcomes[rows[row]]
+    dish_table.show_cell(served.serving, position, Column.all, column => match column {
+      :as_served => [specks_cell(served, review.limit, palette.warning)]
+      :with_habits => replayed_cell(served, @trial.outcomes[rows[row]], review.limit)
+    })
   })
 }
 
-fn cell(served: Outcome, replayed: Outcome, limit: Limit, column: Size) -> List<Run> {
-  order = served.serving.order
-  match column {
-    0 => [run(words.clock(served.serving.time))]
-    1 => [run(order.dish)]
-    2 => [run(if order.recipe is :allergy { "allergic" } else { "" })]
-    3 => [specks_cell(served, limit, palette.warning)]
-    _ if replayed.amount > served.amount => [
-      specks_cell(replayed, limit, palette.alarm),
-      run(" ▲ worse", palette.alarm),
-    ]
-    else => [specks_cell(replayed, limit, palette.warning)]
-  }
+fn replayed_cell(served: Outcome, replayed: Outcome, limit: Limit) -> List<Run> {
+  if replayed.amount <= served.amount { return [specks_cell(replayed, limit, palette.warning)] }
+  [specks_cell(replayed, limit, palette.alarm), run(" ▲ worse", palette.alarm)]
 }
 
 fn specks_cell(outcome: Outcome, limit: Limit, affected_style: Style) -> Run {
