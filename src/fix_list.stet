@@ -43,12 +43,12 @@ pub fn FixList.choice(self) -> Suggestion? {
 }
 
 pub fn FixList.show(edit self, log: [Entry]) {
+  require not @suggestions.is_empty()
+
   claim @suggestions == old @suggestions
 
   rows = @rows()
-  (chosen, _) = rows.get(@selected_row)
-    else return ui.text("No fix was found that removes every speck.", style: palette.warning)
-
+  (chosen, _) = rows[@selected_row]
   size = @suggestions[chosen].size
   changes: Text = if size == 1 { "this one change" } else { "these {size} changes in order" }
   ui.label(

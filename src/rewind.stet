@@ -171,8 +171,11 @@ pub fn Rewind.show(edit self, review: Review) {
   ui.column(height: :fill, padding: (1, 0), () => {
     @narrate(review)
     ui.column(height: :fill, () => {
-      @fixes.show(review.shift.log)
-      if @lessening is some(told) { told.show(@outcome, review.limit) }
+      if @fixes.suggestions.is_empty() {
+        @show_no_fix(review.limit)
+      } else {
+        @fixes.show(review.shift.log)
+      }
     })
 
     ui.styled_text(palette.key_row([
@@ -211,10 +214,12 @@ fn Rewind.narrate(self, review: Review) {
   ui.label("{amount} ({percent}%) passed from {words.name(giver)} to {carrier}.")
 }
 
-fn Lessening.show(self, served: Outcome, limit: Limit) {
-  figures = "{words.specks(@amount)}, in place of {served.amount.with_commas()}"
-  ui.text("With {words.habit_list(@habits)}, this dish would have had {figures}.")
-  if limit > 0 and served.is_affected(limit) and @amount <= limit {
+fn Rewind.show_no_fix(self, limit: Limit) {
+  ui.text("No fix was found that removes every speck.", style: palette.warning)
+  told = @lessening else return
+  figures = "{words.specks(told.amount)}, in place of {@outcome.amount.with_commas()}"
+  ui.text("With {words.habit_list(told.habits)}, this dish would have had {figures}.")
+  if limit > 0 and @outcome.is_affected(limit) and told.amount <= limit {
     ui.text("That's within the limit of {words.specks(limit)}.")
   }
 }
