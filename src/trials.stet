@@ -40,6 +40,12 @@ pub fn Trial.new(review: Review, habits: [Habit]) -> Trial {
 }
 
 fn Trial.is_harmless(self, review: Review) -> Bool {
+  require @outcomes.size == review.outcomes.size
+
+  claim result == every i, served in review.outcomes {
+    not harm.is_harmed(served, @outcomes[i].amount, review.limit)
+  }
+
   harm.spares_all(review.outcomes, @outcomes.map(outcome => outcome.amount), review.limit)
 }
 
